@@ -1,0 +1,92 @@
+// The scheduler's arithmetic: how long a slice is, what a sleep earns, and what that does for a
+// task's priority.
+
+// A length of time, or a time since the scheduler was made.
+pub type Ticks = Int where it >= 0
+
+// As in Unix, a nicer task is less urgent. It also gets shorter slices.
+pub type Nice = Int where -20 <= it <= 19
+
+internal const priority_count = 40
+
+// 0 is the most urgent.
+internal type Priority = Int where 0 <= it < priority_count
+
+const max_bonus = 5
+const interactive_bonus = 2
+
+internal type Bonus = Int where -max_bonus <= it <= max_bonus
+
+// Why a task sleeps. An event is anything but the disk, such as a key, a timer or a message.
+pub type Reason = event | disk
+
+pub type Period = Int where 1 <= it <= 0xffff_ffff
+
+// The defaults suit a tick of one millisecond.
+pub data Settings {
+  // The length of a slice at nice 0.
+  base_slice: Period = 100,
+  // How much sleep earns one point of bonus, and how much running loses one.
+  ticks_per_bonus: Period = 100,
+  // How long an expired task waits before interactive tasks have to expire too.
+  starvation_limit: Ticks = 1000,
+}
+
+// Runs from twice the base slice at nice -20 to a twentieth of it at nice 19.
+internal fn Settings.full_slice(self, nice: Nice) -> Ticks {
+  claim result >= 1
+
+  (@base_slice * (20 - nice)).ceil_div(20)
+}
+
+// A task's credit is the ticks that it has slept less those that it has run, within fixed limits.
+// This is the least credit that earns a given bonus.
+internal fn Settings.credit_for(self, bonus: Bonus) -> Ticks {
+  (bonus + max_bonus) * @ticks_per_bonus
+}
+
+internal fn Settings.bonus(self, credit: Ticks) -> Bonus {
+  min(credit / @ticks_per_bonus - max_bonus, max_bonus)
+}
+
+internal fn Settings.is_interactive(self, credit: Ticks) -> Bool {
+  credit >= @credit_for(interactive_bonus)
+}
+
+internal fn Settings.priority(self, nice: Nice, credit: Ticks) -> Priority {
+  (nice + 20 - @bonus(credit)).clamp(0, priority_count - 1)
+}
+
+// A disk wait counts for half, and stops short of making a task interactive, so that copying files
+// doesn't compete with typing.
+internal fn Settings.credit_after_sleep(
+  self,
+  credit: Ticks,
+  slept: Ticks,
+  reason: Reason,
+) -> Ticks {
+  claim result >= credit
+  claim if reason is :disk { @is_interactive(result) == @is_interactive(credit) }
+
+  (earned, ceiling) = match reason {
+    :event => (slept, @credit_for(max_bonus))
+    :disk => (slept / 2, @credit_for(interactive_bonus) - 1)
+  }
+
+  if credit >= ceiling { credit } else { credit + min(earned, ceiling - credit) }
+}
+
+internal fn credit_after_running(credit: Ticks, ran: Ticks) -> Ticks { max(credit - ran, 0) }
+
+pub proof fn disk_waits_earn_less(settings: Settings, credit: Ticks, slept: Ticks) {
+  require slept > 0, credit < settings.credit_for(max_bonus)
+
+  claim settings.credit_after_sleep(credit, slept, :disk)
+    < settings.credit_after_sleep(credit, slept, :event)
+}
+
+pub proof fn credit_never_hurts(settings: Settings, nice: Nice, less: Ticks, more: Ticks) {
+  require less <= more
+
+  claim settings.priority(nice, more) <= settings.priority(nice, less)
+}
