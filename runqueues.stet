@@ -1,12 +1,138 @@
 // A constant-time preemptive scheduler for one processor.
+//
+// A kernel tells it what happens, and after each call runs the task that `current` returns. A
+// round lasts until the active array is empty, and then the two arrays swap.
 
 pub module
 
 import ./policy
+import ./priority_arrays { PriorityArrays }
 
-pub type Period = policy.Period
-
-pub type Ticks = policy.Ticks
+pub type Array = priority_arrays.Array
 pub type Nice = policy.Nice
+pub type Period = policy.Period
 pub type Reason = policy.Reason
 pub type Settings = policy.Settings
+pub type TaskId = priority_arrays.TaskId
+pub type Ticks = policy.Ticks
+
+// A number of tasks that TaskIds can tell apart.
+pub type Capacity = Int where 0 <= it <= 1 << 32
+
+// A call that's refused changes nothing.
+pub type Refusal = id_out_of_range(TaskId) | id_in_use(TaskId) | nothing_running
+
+Refusal is Shown {
+  fn text(self) -> Text {
+    match self {
+      :id_out_of_range(id) => "task {id} is beyond the scheduler's capacity"
+      :id_in_use(id) => "task {id} already exists"
+      :nothing_running => "no task is running"
+    }
+  }
+}
+
+type State = unused | runnable
+
+// An expired task's slice is the one that it will have in the next round.
+type Task { state: State = :unused, nice: Nice = 0, slice: Ticks = 0, credit: Ticks = 0 }
+
+// The running task stays at the front of its queue. So a more urgent task preempts it just by
+// being queued, and it then resumes ahead of its equals.
+pub type Scheduler {
+  pub readonly settings: Settings,
+  pub readonly now: Ticks = 0,
+  tasks: List<Task> = [],
+  arrays: PriorityArrays,
+}
+
+// The caller picks each task's id from 0..capacity, usually as its index in the process table.
+pub fn Scheduler.new(capacity: Capacity, settings: Settings = Settings {}) -> Scheduler {
+  var scheduler = Scheduler { settings, arrays: PriorityArrays.new() }
+  scheduler.grow_to(capacity)
+  scheduler
+}
+
+// Raises the capacity, if it's lower. Only this and `new` allocate.
+pub fn Scheduler.grow_to(edit self, capacity: Capacity) {
+  @tasks.grow_to(capacity, Task {})
+  @arrays.grow_to(capacity)
+}
+
+// The task that has the processor, or none if it's idle.
+pub fn Scheduler.current(self) -> TaskId? { @arrays.first() }
+
+// The array that a task is in, or none if it can't run.
+pub fn Scheduler.array_of(self, id: TaskId) -> Array? { @arrays.array_of(id) }
+
+// What's left of a task's slice in this round, which is nothing if it has expired or doesn't exist.
+pub fn Scheduler.slice_left(self, id: TaskId) -> Ticks {
+  if not @has(id) or @array_of(id) == :expired { 0 } else { @tasks[id].slice }
+}
+
+// A task's bonus, from -5 to 5, or none if it doesn't exist.
+pub fn Scheduler.bonus(self, id: TaskId) -> Int? {
+  if @has(id) { @settings.bonus(@tasks[id].credit) } else { none }
+}
+
+pub fn Scheduler.has(self, id: TaskId) -> Bool {
+  id < @tasks.size and @tasks[id].state is not :unused
+}
+
+// Adds a task, with a full slice and a bonus of 0.
+pub fn Scheduler.spawn(edit self, id: TaskId, nice: Nice = 0) fails Refusal {
+  @check_unused(id)
+  @tasks[id] = Task { state: :runnable, nice, credit: @settings.credit_for(0) }
+  @give_new_slice(id, :active)
+}
+
+// Ends the current task, and frees its id.
+pub fn Scheduler.exit(edit self) fails Refusal {
+  id = @current() else fail :nothing_running
+  @tasks[id].state = :unused
+  @arrays.remove_first()
+  @swap_if_spent()
+}
+
+// Charges one tick to the current task. A timer interrupt calls this.
+pub fn Scheduler.tick(edit self) { _ = @advance(1) }
+
+// Does the work of up to `most` ticks at once, for a kernel that has no regular timer. It stops
+// early if the current task's slice ends, and returns how many ticks have passed.
+pub fn Scheduler.advance(edit self, most: Ticks) -> Ticks {
+  id = @current() else {
+    @now += most
+    return most
+  }
+
+  edit task = @tasks[id]
+  ran = min(most, task.slice)
+  task.slice -= ran
+  task.credit = policy.credit_after_running(task.credit, ran)
+  @now += ran
+  if task.slice == 0 {
+    @arrays.remove_first()
+    @give_new_slice(id, :expired)
+    @swap_if_spent()
+  }
+
+  ran
+}
+
+fn Scheduler.check_unused(self, id: TaskId) fails Refusal {
+  if id >= @tasks.size { fail :id_out_of_range(id) }
+  if @has(id) { fail :id_in_use(id) }
+}
+
+fn Scheduler.give_new_slice(edit self, id: TaskId, array: Array) {
+  @tasks[id].slice = @settings.full_slice(@tasks[id].nice)
+  @enqueue(id, array)
+}
+
+fn Scheduler.enqueue(edit self, id: TaskId, array: Array) {
+  @arrays.push(id, @settings.priority(@tasks[id].nice, @tasks[id].credit), array)
+}
+
+fn Scheduler.swap_if_spent(edit self) {
+  if @arrays.is_empty(:active) { @arrays.swap() }
+}

@@ -1,0 +1,70 @@
+// A scheduler with one task for each nice value, numbered from 0, and room for eight.
+fn with_tasks(nices: [Nice], settings: Settings = Settings {}) -> Scheduler {
+  var scheduler = Scheduler.new(8, settings)
+  for id, nice in nices { scheduler.spawn(u32(id), nice) }
+  scheduler
+}
+
+// Runs some slices to their ends, and returns whose they were and how long they lasted.
+fn Scheduler.run_slices(edit self, count: Size) -> List<(Int, Int)> {
+  var slices = List<(Int, Int)>()
+  for _ in 0..count {
+    id = @current() else panic("the processor is idle")
+    slices.push((Int(id), @advance(1_000_000)))
+  }
+
+  slices
+}
+
+test "time passes while the processor is idle" {
+  var scheduler = with_tasks([])
+  scheduler.tick()
+  expect scheduler.advance(41) == 41 and scheduler.now == 42 and scheduler.current() is none
+}
+
+test "each task has one slice in a round, the most urgent first and equals in turn" {
+  var scheduler = with_tasks([19, 0, -20, 0])
+  round: List<(Int, Int)> = [(2, 200), (1, 100), (3, 100), (0, 5)]
+  expect scheduler.run_slices(8) == round + round
+}
+
+test "a task expires on the last tick of its slice" {
+  var scheduler = with_tasks([0, 0])
+  _ = scheduler.advance(99)
+  expect scheduler.current() == 0 and scheduler.slice_left(0) == 1
+  scheduler.tick()
+  expect scheduler.current() == 1 and scheduler.array_of(0) == :expired
+  expect scheduler.slice_left(0) == 0 and scheduler.bonus(0) == -1
+}
+
+test "a preempted task keeps its place and the rest of its slice" {
+  var scheduler = with_tasks([0, 0])
+  _ = scheduler.advance(30)
+  scheduler.spawn(2, -1)
+  expect scheduler.run_slices(3) == [(2, 105), (0, 70), (1, 100)]
+}
+
+test "the last active task's exit starts a new round, and frees its id" {
+  var scheduler = with_tasks([0, 0])
+  _ = scheduler.run_slices(1)
+  scheduler.exit()
+  expect scheduler.current() == 0 and scheduler.bonus(1) is none
+  scheduler.spawn(1)
+  expect scheduler.has(1)
+}
+
+test "a bad id is refused, and so is an exit with nothing running" {
+  var scheduler = with_tasks([0])
+  expect scheduler.spawn(0) fails :id_in_use(0)
+  expect scheduler.spawn(8) fails :id_out_of_range(8)
+  scheduler.exit()
+  expect scheduler.exit() fails :nothing_running
+}
+
+test "growing keeps the tasks, and never lowers the capacity" {
+  var scheduler = with_tasks([0, 0])
+  scheduler.grow_to(9)
+  scheduler.grow_to(1)
+  scheduler.spawn(8)
+  expect scheduler.run_slices(3) == [(0, 100), (1, 100), (8, 100)]
+}
