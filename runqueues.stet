@@ -32,10 +32,16 @@ Refusal is Shown {
   }
 }
 
-type State = unused | runnable
+type State = unused | runnable | asleep(Reason)
 
 // An expired task's slice is the one that it will have in the next round.
-type Task { state: State = :unused, nice: Nice = 0, slice: Ticks = 0, credit: Ticks = 0 }
+type Task {
+  state: State = :unused,
+  nice: Nice = 0,
+  slice: Ticks = 0,
+  credit: Ticks = 0,
+  slept_at: Ticks = 0,
+}
 
 // The running task stays at the front of its queue. So a more urgent task preempts it just by
 // being queued, and it then resumes ahead of its equals.
@@ -92,6 +98,26 @@ pub fn Scheduler.exit(edit self) fails Refusal {
   @tasks[id].state = :unused
   @arrays.remove_first()
   @swap_if_spent()
+}
+
+// Puts the current task to sleep until `wake` is called. It keeps the rest of its slice.
+pub fn Scheduler.sleep(edit self, reason: Reason) fails Refusal {
+  id = @current() else fail :nothing_running
+  @tasks[id].state = :asleep(reason)
+  @tasks[id].slept_at = @now
+  @arrays.remove_first()
+  @swap_if_spent()
+}
+
+// Credits a task for its sleep and puts it in the active array, where it may preempt the current
+// task. Returns false if it wasn't asleep, which is normal when two events race to wake it.
+pub fn Scheduler.wake(edit self, id: TaskId) -> Bool {
+  edit task = @tasks.get(id) else return false
+  :asleep(reason) = task.state else return false
+  task.credit = @settings.credit_after_sleep(task.credit, @now - task.slept_at, reason)
+  task.state = :runnable
+  @enqueue(id, :active)
+  true
 }
 
 // Charges one tick to the current task. A timer interrupt calls this.

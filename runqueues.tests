@@ -68,3 +68,41 @@ test "growing keeps the tasks, and never lowers the capacity" {
   scheduler.spawn(8)
   expect scheduler.run_slices(3) == [(0, 100), (1, 100), (8, 100)]
 }
+
+// Has the current task sleep for a while and wake, as the other tasks run.
+fn Scheduler.nap(edit self, ticks: Ticks, reason: Reason) {
+  id = @current() else panic("the processor is idle")
+  @sleep(reason)
+  for _ in 0..ticks { @tick() }
+  expect @wake(id)
+}
+
+test "a task that has earned a bonus preempts on waking, with the slice that it had left" {
+  var scheduler = with_tasks([0, 0])
+  _ = scheduler.advance(10)
+  scheduler.nap(250, :event)
+  expect scheduler.bonus(0) == 2 and scheduler.current() == 0 and scheduler.slice_left(0) == 90
+}
+
+test "a task that wakes at the running task's priority waits its turn" {
+  var scheduler = with_tasks([0, 0])
+  scheduler.nap(50, :event)
+  expect scheduler.current() == 1 and scheduler.array_of(0) == :active
+}
+
+test "disk waits earn a smaller bonus, however long they are" {
+  var scheduler = with_tasks([0])
+  scheduler.nap(199, :disk)
+  expect scheduler.bonus(0) == 0
+  scheduler.nap(5000, :disk)
+  expect scheduler.bonus(0) == 1
+}
+
+test "only a sleeping task can be woken, and only a running one can sleep" {
+  var scheduler = with_tasks([0])
+  expect not scheduler.wake(each(0, 1, 99))
+  scheduler.sleep(:event)
+  expect scheduler.sleep(:event) fails :nothing_running
+  expect scheduler.spawn(0) fails :id_in_use(0)
+  expect scheduler.wake(0) and not scheduler.wake(0)
+}
