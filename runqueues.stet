@@ -48,6 +48,9 @@ type Task {
 pub type Scheduler {
   pub readonly settings: Settings,
   pub readonly now: Ticks = 0,
+  // When this round's first task expired. If none did so within the starvation limit, it's when
+  // the round began, since tasks at the back of the active array can starve too.
+  waiting_since: Ticks = 0,
   tasks: List<Task> = [],
   arrays: PriorityArrays,
 }
@@ -85,11 +88,15 @@ pub fn Scheduler.has(self, id: TaskId) -> Bool {
   id < @tasks.size and @tasks[id].state is not :unused
 }
 
-// Adds a task, with a full slice and a bonus of 0.
+// Whether tasks have waited past the starvation limit. If so, the active array gets no new slices
+// for the rest of the round, so the round has to end.
+pub fn Scheduler.is_starving(self) -> Bool { @now - @waiting_since > @settings.starvation_limit }
+
+// Adds a task, with a full slice and a bonus of 0. In a starving round, it waits for the next one.
 pub fn Scheduler.spawn(edit self, id: TaskId, nice: Nice = 0) fails Refusal {
   @check_unused(id)
   @tasks[id] = Task { state: :runnable, nice, credit: @settings.credit_for(0) }
-  @give_new_slice(id, :active)
+  @give_new_slice(id, may_stay_active: true)
 }
 
 // Ends the current task, and frees its id.
@@ -128,6 +135,7 @@ pub fn Scheduler.tick(edit self) { _ = @advance(1) }
 pub fn Scheduler.advance(edit self, most: Ticks) -> Ticks {
   id = @current() else {
     @now += most
+    @waiting_since = @now
     return most
   }
 
@@ -138,7 +146,7 @@ pub fn Scheduler.advance(edit self, most: Ticks) -> Ticks {
   @now += ran
   if task.slice == 0 {
     @arrays.remove_first()
-    @give_new_slice(id, :expired)
+    @give_new_slice(id, may_stay_active: @settings.is_interactive(task.credit))
     @swap_if_spent()
   }
 
@@ -150,9 +158,16 @@ fn Scheduler.check_unused(self, id: TaskId) fails Refusal {
   if @has(id) { fail :id_in_use(id) }
 }
 
-fn Scheduler.give_new_slice(edit self, id: TaskId, array: Array) {
+fn Scheduler.give_new_slice(edit self, id: TaskId, may_stay_active: Bool) {
   @tasks[id].slice = @settings.full_slice(@tasks[id].nice)
-  @enqueue(id, array)
+  if @is_starving() {
+    @enqueue(id, :expired)
+  } else if may_stay_active {
+    @enqueue(id, :active)
+  } else {
+    if @arrays.is_empty(:expired) { @waiting_since = @now }
+    @enqueue(id, :expired)
+  }
 }
 
 fn Scheduler.enqueue(edit self, id: TaskId, array: Array) {
@@ -160,5 +175,8 @@ fn Scheduler.enqueue(edit self, id: TaskId, array: Array) {
 }
 
 fn Scheduler.swap_if_spent(edit self) {
-  if @arrays.is_empty(:active) { @arrays.swap() }
+  if @arrays.is_empty(:active) {
+    @arrays.swap()
+    @waiting_since = @now
+  }
 }

@@ -106,3 +106,54 @@ test "only a sleeping task can be woken, and only a running one can sleep" {
   expect scheduler.spawn(0) fails :id_in_use(0)
   expect scheduler.wake(0) and not scheduler.wake(0)
 }
+
+// Slices are short, so that an interactive task stays one through many of them.
+const brisk = Settings { base_slice: 10, starvation_limit: 30 }
+
+// Task 0 is asleep, and will wake with the highest bonus.
+fn with_rested_task(settings: Settings) -> Scheduler {
+  var scheduler = with_tasks([0], settings)
+  scheduler.sleep(:event)
+  _ = scheduler.advance(5000)
+  scheduler
+}
+
+test "an interactive task stays active until an expired one has waited past the limit" {
+  (limit, turns) = each((0, 1), (29, 3), (30, 4), (39, 4), (40, 5))
+  var scheduler = with_rested_task(Settings { ..brisk, starvation_limit: limit })
+  scheduler.spawn(1)
+  scheduler.spawn(2, 19)
+  _ = scheduler.advance(if limit < 10 { 0 } else { 10 })
+  expect scheduler.wake(0)
+  expect scheduler.run_slices(turns) == List.filled(turns, (0, 10))
+  expect scheduler.is_starving() and scheduler.array_of(0) == :expired
+}
+
+test "an interactive task that computes for long enough is treated like any other" {
+  var scheduler = with_rested_task(Settings {})
+  scheduler.spawn(1)
+  expect scheduler.wake(0)
+  expect scheduler.run_slices(5).map(slice => slice.0) == [0, 0, 0, 0, 1]
+}
+
+test "an interactive task can't starve one that's still in the active array" {
+  var scheduler = with_rested_task(brisk)
+  scheduler.spawn(1, 19)
+  expect scheduler.wake(0)
+  expect scheduler.run_slices(5).map(slice => slice.0) == [0, 0, 0, 0, 1]
+  expect not scheduler.is_starving()
+}
+
+test "a stream of new tasks can't starve an old one" {
+  var scheduler = with_tasks([19], brisk)
+  for _ in 0..31 {
+    scheduler.spawn(1)
+    scheduler.tick()
+    scheduler.exit()
+  }
+
+  scheduler.spawn(1)
+  expect scheduler.current() == 0 and scheduler.array_of(1) == :expired
+}
+
+test "idle time starves nobody" { expect not with_rested_task(brisk).is_starving() }
