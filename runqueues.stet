@@ -99,6 +99,18 @@ pub fn Scheduler.spawn(edit self, id: TaskId, nice: Nice = 0) fails Refusal {
   @give_new_slice(id, may_stay_active: true)
 }
 
+// Adds a child of the current task, with its nice value, its bonus and half of what's left of its
+// slice. The parent keeps the odd tick and the processor. A child whose half is nothing has no turn
+// in this round, so it starts in the expired array.
+pub fn Scheduler.fork(edit self, child: TaskId) fails Refusal {
+  parent = @current() else fail :nothing_running
+  @check_unused(child)
+  share = @tasks[parent].slice / 2
+  @tasks[parent].slice -= share
+  @tasks[child] = Task { ..@tasks[parent], slice: share }
+  if share > 0 { @enqueue(child, :active) } else { @give_new_slice(child, may_stay_active: false) }
+}
+
 // Ends the current task, and frees its id.
 pub fn Scheduler.exit(edit self) fails Refusal {
   id = @current() else fail :nothing_running

@@ -157,3 +157,43 @@ test "a stream of new tasks can't starve an old one" {
 }
 
 test "idle time starves nobody" { expect not with_rested_task(brisk).is_starving() }
+
+test "a fork divides what's left of the slice" {
+  left = each(1..=100)
+  var scheduler = with_tasks([0])
+  _ = scheduler.advance(100 - left)
+  scheduler.fork(1)
+  expect scheduler.current() == 0
+  expect scheduler.slice_left(1) == left / 2 and scheduler.slice_left(0) == left - left / 2
+  expect scheduler.array_of(1) == if left == 1 { :expired } else { :active }
+}
+
+test "a fork bomb runs for no longer than its first task could have" {
+  var scheduler = with_tasks([-20, 19])
+  scheduler.grow_to(1000)
+  var child: TaskId = 2
+  while scheduler.current() != 1 {
+    scheduler.fork(child)
+    child += 1
+    scheduler.tick()
+  }
+
+  expect scheduler.now == 200
+}
+
+test "a child inherits its parent's nice value and bonus" {
+  var scheduler = with_tasks([10])
+  scheduler.nap(150, :event)
+  scheduler.fork(1)
+  expect scheduler.bonus(1) == 1
+  expect scheduler.run_slices(4) == [(0, 25), (1, 25), (0, 50), (1, 50)]
+}
+
+test "a fork that's refused costs the parent nothing" {
+  var scheduler = with_tasks([0])
+  expect scheduler.fork(0) fails :id_in_use(0)
+  expect scheduler.fork(8) fails :id_out_of_range(8)
+  expect scheduler.slice_left(0) == 100
+  scheduler.exit()
+  expect scheduler.fork(1) fails :nothing_running
+}
