@@ -123,7 +123,7 @@ test "an interactive task stays active until an expired one has waited past the 
   var scheduler = with_rested_task(Settings { ..brisk, starvation_limit: limit })
   scheduler.spawn(1)
   scheduler.spawn(2, 19)
-  _ = scheduler.advance(if limit < 10 { 0 } else { 10 })
+  _ = scheduler.advance(10)
   expect scheduler.wake(0)
   expect scheduler.run_slices(turns) == List.filled(turns, (0, 10))
   expect scheduler.is_starving() and scheduler.array_of(0) == :expired
