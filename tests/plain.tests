@@ -1,0 +1,122 @@
+// A slow and obvious scheduler to compare with. It keeps one list, searches it for every answer and
+// moves a tick at a time. It shares only types with the real one.
+
+import runqueues { Reason, Settings }
+
+pub data PlainTask {
+  id: Int,
+  nice: Int,
+  credit: Int,
+  slice: Int = 0,
+  priority: Int = 0,
+  expired_at: Int? = none,
+  sleep: (Int, Reason)? = none,
+}
+
+pub data PlainScheduler {
+  settings: Settings,
+  now: Int = 0,
+  round_began: Int = 0,
+  // In the order in which they were last queued.
+  tasks: List<PlainTask> = [],
+}
+
+pub fn PlainTask.is_active(self) -> Bool { @expired_at is none and @sleep is none }
+
+pub fn PlainScheduler.task(self, id: Int) -> PlainTask? {
+  @tasks.first_where(task => task.id == id)
+}
+
+pub fn PlainScheduler.current(self) -> Int? {
+  @tasks.filter(task => task.is_active()).min_by(task => task.priority)?.id
+}
+
+pub fn PlainScheduler.bonus(self, task: PlainTask) -> Int {
+  task.credit / @settings.ticks_per_bonus - 5
+}
+
+pub fn PlainScheduler.is_starving(self) -> Bool {
+  limit = @settings.starvation_limit
+  expiries = @tasks.filter_map(task => task.expired_at)
+  expiries.any(at => @now - at > limit)
+    or (@now - @round_began > limit and not expiries.any(at => at - @round_began <= limit))
+}
+
+pub fn PlainScheduler.spawn(edit self, id: Int, nice: Int) {
+  @renew(PlainTask { id, nice, credit: 5 * @settings.ticks_per_bonus }, @is_starving())
+}
+
+pub fn PlainScheduler.fork(edit self, id: Int) {
+  parent = @position_of_current()
+  left = @tasks[parent].slice
+  child = PlainTask { ..@tasks[parent], id, slice: left / 2 }
+  @tasks[parent].slice = (left + 1) / 2
+  if left == 1 { @renew(child, true) } else { @queue(child) }
+}
+
+pub fn PlainScheduler.exit(edit self) {
+  _ = @tasks.remove(@position_of_current())
+  @end_round_if_over()
+}
+
+pub fn PlainScheduler.sleep(edit self, reason: Reason) {
+  at = @position_of_current()
+  @tasks[at].sleep = (@now, reason)
+  @end_round_if_over()
+}
+
+pub fn PlainScheduler.wake(edit self, id: Int) -> Bool {
+  at = @tasks.find_where(task => task.id == id) else return false
+  (since, reason) = @tasks[at].sleep else return false
+  var task = @tasks.remove(at)
+  for tick in 1..=@now - since {
+    earns = match reason {
+      :event => @bonus(task) < 5
+      :disk => tick % 2 == 0 and task.credit + 1 < 7 * @settings.ticks_per_bonus
+    }
+
+    if earns { task.credit += 1 }
+  }
+
+  task.sleep = none
+  @queue(task)
+  true
+}
+
+// Returns whether a slice ended.
+pub fn PlainScheduler.tick(edit self) -> Bool {
+  @now += 1
+  var has_ended = false
+  if @current() is not none {
+    at = @position_of_current()
+    @tasks[at].slice -= 1
+    if @tasks[at].credit > 0 { @tasks[at].credit -= 1 }
+    has_ended = @tasks[at].slice == 0
+    if has_ended {
+      task = @tasks.remove(at)
+      @renew(task, @bonus(task) < 2 or @is_starving())
+    }
+  }
+
+  @end_round_if_over()
+  has_ended
+}
+
+fn PlainScheduler.position_of_current(self) -> Int {
+  @tasks.find_where(task => task.id == @current()) else panic("nothing is running")
+}
+
+fn PlainScheduler.renew(edit self, task: PlainTask, expires: Bool) {
+  slice = (@settings.base_slice * (20 - task.nice) + 19) / 20
+  @queue(PlainTask { ..task, slice, expired_at: if expires { @now } else { none } })
+}
+
+fn PlainScheduler.queue(edit self, task: PlainTask) {
+  @tasks.push(PlainTask { ..task, priority: max(0, min(39, 20 + task.nice - @bonus(task))) })
+}
+
+fn PlainScheduler.end_round_if_over(edit self) {
+  if @current() is not none { return }
+  for edit task in @tasks { task.expired_at = none }
+  @round_began = @now
+}

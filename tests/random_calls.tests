@@ -1,0 +1,123 @@
+// Makes long runs of random calls. Slices and limits are a few ticks, so that every rule comes up.
+
+import random
+import runqueues { Nice, Reason, Scheduler, Settings, TaskId, Ticks }
+import ./plain { PlainScheduler }
+
+const capacity = 6
+const calls_in_a_run = 400
+
+type Call =
+  | spawn(TaskId, Nice)
+  | fork(TaskId)
+  | exit
+  | sleep(Reason)
+  | wake(TaskId)
+  | advance(Ticks)
+
+fn random_settings(edit rng: random.Rng) -> Settings {
+  Settings {
+    base_slice: 1 + rng.below(6),
+    ticks_per_bonus: 1 + rng.below(8),
+    starvation_limit: rng.below(20),
+  }
+}
+
+// Returns a call that the scheduler won't refuse.
+fn random_call(edit rng: random.Rng, scheduler: Scheduler) -> Call {
+  id = u32(rng.below(capacity))
+  is_busy = scheduler.current() is not none
+  nice = if rng.chance(0.5) { 0 } else { rng.below(40) - 20 }
+  match rng.below(12) {
+    0 if not scheduler.has(id) => :spawn(id, nice)
+    1 | 2 if is_busy and not scheduler.has(id) => :fork(id)
+    3 if is_busy and rng.chance(0.5) => :exit
+    4 | 5 if is_busy => :sleep(if rng.chance(0.7) { :event } else { :disk })
+    6..=8 => :wake(id)
+    else => :advance(rng.below(8))
+  }
+}
+
+fn make(call: Call, edit scheduler: Scheduler) {
+  match call {
+    :spawn(id, nice) => scheduler.spawn(id, nice)
+    :fork(id) => scheduler.fork(id)
+    :exit => scheduler.exit()
+    :sleep(reason) => scheduler.sleep(reason)
+    :wake(id) => _ = scheduler.wake(id)
+    :advance(most) => _ = scheduler.advance(most)
+  }
+}
+
+fn make_plainly(call: Call, edit model: PlainScheduler) {
+  match call {
+    :spawn(id, nice) => model.spawn(id, nice)
+    :fork(id) => model.fork(id)
+    :exit => model.exit()
+    :sleep(reason) => model.sleep(reason)
+    :wake(id) => _ = model.wake(id)
+    :advance(most) => for _ in 0..most {
+      if model.tick() { break }
+    }
+  }
+}
+
+test "the scheduler agrees with a plain one" (seed: u32) {
+  var rng = random.new(seed)
+  settings = random_settings(edit rng)
+  var scheduler = Scheduler.new(capacity, settings), model = PlainScheduler { settings }
+  for _ in 0..calls_in_a_run {
+    call = random_call(edit rng, scheduler)
+    make(call, edit scheduler)
+    make_plainly(call, edit model)
+    expect scheduler.now == model.now and scheduler.is_starving() == model.is_starving()
+    expect scheduler.current().map(id => Int(id)) == model.current()
+    for id in 0..capacity {
+      expect scheduler.has(u32(id)) == (model.task(id) is not none)
+    }
+
+    for task in model.tasks {
+      id = u32(task.id)
+      expect scheduler.bonus(id) == model.bonus(task)
+      expect scheduler.slice_left(id) == if task.expired_at is none { task.slice } else { 0 }
+      expect (scheduler.array_of(id) == :active) == task.is_active()
+      expect (scheduler.array_of(id) == :expired) == (task.expired_at is not none)
+    }
+  }
+}
+
+fn ticks_left_in_round(scheduler: Scheduler) -> Int {
+  List.filled_by(capacity, id => scheduler.slice_left(u32(id))).sum()
+}
+
+test "no call adds ticks to a starving round, and each tick that passes is one of them" (
+  seed: u32,
+) {
+  var rng = random.new(seed)
+  var scheduler = Scheduler.new(capacity, random_settings(edit rng))
+  for _ in 0..calls_in_a_run {
+    before = copy scheduler
+    make(random_call(edit rng, scheduler), edit scheduler)
+    if before.is_starving() and scheduler.is_starving() {
+      passed = scheduler.now - before.now
+      expect ticks_left_in_round(scheduler) <= ticks_left_in_round(before) - passed
+    }
+  }
+}
+
+test "a task that could run does so by the end of the next round" (seed: u32) {
+  var rng = random.new(seed)
+  settings = random_settings(edit rng)
+  longest_round = 2 * settings.starvation_limit + capacity * 2 * settings.base_slice
+  var scheduler = Scheduler.new(capacity, settings), waiting_since = [0; capacity]
+  for _ in 0..calls_in_a_run {
+    before = copy scheduler
+    make(random_call(edit rng, scheduler), edit scheduler)
+    for id in 0..capacity {
+      array = before.array_of(u32(id))
+      if array is not none { expect before.current() is not none }
+      if array is none or before.current() == u32(id) { waiting_since[id] = scheduler.now }
+      expect scheduler.now - waiting_since[id] <= 2 * longest_round
+    }
+  }
+}
