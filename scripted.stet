@@ -1,0 +1,200 @@
+// Runs scripted tasks on the scheduler, and reports who ran when and how long each wakeup took.
+
+pub module
+
+import ./runqueues { Nice, Reason, Scheduler, Settings, TaskId, Ticks }
+
+// Only `run` uses the processor's time, but a task needs the processor to take any step, and to
+// exit after its last. `fork` starts a child that has a name and steps of its own, and `repeat`
+// goes back to the first step.
+pub type Step = run(Ticks) | sleep(Ticks, Reason) | fork(Text, List<Step>) | repeat
+
+pub data Script { name: Text, steps: List<Step>, nice: Nice = 0, start: Ticks = 0 }
+
+// The ticks start..end all went to one task, or were idle if task is none.
+pub data Span { task: TaskId?, start: Ticks, end: Ticks }
+
+pub data TaskReport {
+  name: Text,
+  // How many ticks it had the processor for.
+  ran: Ticks = 0,
+  // For each sleep, the ticks from its end until the task had the processor.
+  wakeup_delays: List<Ticks> = [],
+  // If the run ended between a wakeup and the task's turn, how long it had waited by then.
+  unfinished_delay: Ticks? = none,
+  // Its longest wait for the processor, for any reason but sleep, even if the run cut that short.
+  longest_wait: Ticks = 0,
+  exited_at: Ticks? = none,
+}
+
+// A TaskId is an index into tasks, which has the scripts in the order given, and then the children
+// in the order that they were forked.
+pub data Report { timeline: List<Span>, tasks: List<TaskReport> }
+
+// A task repeats steps that take no time, so the clock would never move again.
+pub data EndlessLoop { name: Text }
+
+EndlessLoop is Shown {
+  fn text(self) -> Text { "{@name} repeats without running or sleeping for a tick" }
+}
+
+// Runs until every task has exited, or else until the given time.
+pub fn run(scripts: [Script], until: Ticks, settings: Settings = Settings {}) -> Report
+    fails EndlessLoop {
+  var machine = Machine { scheduler: Scheduler.new(0, settings), until }
+  for script in scripts {
+    id = machine.add_process(script.name, script.steps)
+    machine.alarms.push(Alarm { at: script.start, task: id }, rings_before)
+  }
+
+  while machine.unfinished > 0 {
+    machine.ring_alarms(scripts)
+    if machine.scheduler.current() is some(id) {
+      machine.end_wait(id)
+      if machine.processes[id].work_left == 0 {
+        machine.take_step(id)
+        continue
+      }
+    }
+
+    if machine.scheduler.now == until { break }
+    machine.pass_time()
+  }
+
+  machine.into_report()
+}
+
+type Process {
+  steps: [Step],
+  next_step: Size = 0,
+  // What remains of the `run` step that it's in.
+  work_left: Ticks = 0,
+  has_taken_time: Bool = false,
+  // When it last had the processor or became able to run.
+  ready_since: Ticks = 0,
+  has_just_woken: Bool = false,
+  report: TaskReport,
+}
+
+// The time for a task to start or to wake.
+type Alarm { at: Ticks, task: TaskId }
+
+fn rings_before(a: Alarm, b: Alarm) -> Bool { (a.at, a.task) < (b.at, b.task) }
+
+type Machine {
+  scheduler: Scheduler,
+  until: Ticks,
+  processes: List<Process> = [],
+  unfinished: Size = 0,
+  alarms: Heap<Alarm> = Heap(),
+  timeline: List<Span> = [],
+}
+
+fn Machine.add_process(edit self, name: Str, steps: [Step]) -> TaskId {
+  from steps
+
+  id = u32(@processes.size)
+  @processes.push(Process { steps, ready_since: @scheduler.now, report: TaskReport { name } })
+  @scheduler.grow_to(@processes.size)
+  @unfinished += 1
+  id
+}
+
+fn Machine.ring_alarms(edit self, scripts: [Script]) {
+  while @alarms.peek()?.at == @scheduler.now and @alarms.pop(rings_before) is some(alarm) {
+    edit process = @processes[alarm.task]
+    process.ready_since = alarm.at
+    process.has_just_woken = @scheduler.wake(alarm.task)
+
+    // If the task wasn't asleep, then this alarm is for its start.
+    if not process.has_just_woken {
+      @scheduler.spawn(alarm.task, scripts[alarm.task].nice) catch e { panic("can't start: {e}") }
+    }
+  }
+}
+
+// Records that a task has the processor.
+fn Machine.end_wait(edit self, id: TaskId) {
+  edit process = @processes[id]
+  waited = @scheduler.now - process.ready_since
+  process.ready_since = @scheduler.now
+  process.report.longest_wait = max(process.report.longest_wait, waited)
+  if process.has_just_woken { process.report.wakeup_delays.push(waited) }
+  process.has_just_woken = false
+}
+
+fn Machine.take_step(edit self, id: TaskId) fails EndlessLoop {
+  now = @scheduler.now
+  edit process = @processes[id]
+  steps = process.steps
+  step = steps.get(process.next_step) else {
+    process.report.exited_at = now
+    @unfinished -= 1
+    @scheduler.exit() catch e { panic("can't exit: {e}") }
+    return
+  }
+
+  process.next_step += 1
+  match step {
+    :run(length) => {
+      process.work_left = length
+      if length > 0 { process.has_taken_time = true }
+    }
+    :sleep(length, reason) => {
+      if length > 0 { process.has_taken_time = true }
+      @scheduler.sleep(reason) catch e { panic("can't sleep: {e}") }
+      if length <= @until - now {
+        @alarms.push(Alarm { at: now + length, task: id }, rings_before)
+      }
+    }
+    :fork(name, child_steps) => {
+      child = @add_process(name, child_steps)
+      @scheduler.fork(child) catch e { panic("can't fork: {e}") }
+    }
+    :repeat => {
+      if not process.has_taken_time { fail EndlessLoop { name: process.report.name } }
+      process.next_step = 0
+    }
+  }
+}
+
+// Jumps to the next time that anything can change: an alarm, or the end of a step or a slice.
+fn Machine.pass_time(edit self) {
+  start = @scheduler.now
+  task = @scheduler.current()
+  var most = @until - start
+  if @alarms.peek() is some(alarm) { most = min(most, alarm.at - start) }
+  if task is some(id) { most = min(most, @processes[id].work_left) }
+
+  passed = @scheduler.advance(most)
+  end = start + passed
+  if task is some(id) {
+    edit process = @processes[id]
+    process.work_left -= passed
+    process.report.ran += passed
+    process.ready_since = end
+  }
+
+  if edit @timeline.last() is some(span) and span.task == task {
+    span.end = end
+  } else {
+    @timeline.push(Span { task, start, end })
+  }
+}
+
+// Adds the waits that were still going on when the run ended.
+fn Machine.into_report(take self) -> Report {
+  var tasks = List<TaskReport>()
+  for id, process in take @processes {
+    var report = take process.report
+    if @scheduler.array_of(u32(id)) is not none {
+      waited = @scheduler.now - process.ready_since
+      report.longest_wait = max(report.longest_wait, waited)
+      if process.has_just_woken { report.unfinished_delay = waited }
+    }
+
+    tasks.push(report)
+  }
+
+  Report { timeline: @timeline, tasks }
+}

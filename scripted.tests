@@ -1,0 +1,76 @@
+// Writes a timeline as "a:3 idle:2", with each span's length.
+fn outline(report: Report) -> Text {
+  report.timeline
+    .map(span => {
+      name = if span.task is some(id) { report.tasks[id].name[..] } else { "idle" }
+      "{name}:{span.end - span.start}"
+    })
+    .join(" ")
+}
+
+fn hog(name: Str, nice: Nice = 0) -> Script { Script { name, nice, steps: [:run(1000), :repeat] } }
+
+test "no scripts make an empty report" {
+  expect run([], until: 100) == Report { timeline: [], tasks: [] }
+}
+
+test "the timeline has idle time, joins a task's slices, and ends at the last exit" {
+  script = Script { name: "a", start: 5, steps: [:run(250), :sleep(7, :disk), :run(1)] }
+  report = run([script], until: 1000)
+  expect outline(report) == "idle:5 a:250 idle:7 a:1"
+  expect report.tasks == [TaskReport { name: "a", ran: 251, wakeup_delays: [0], exited_at: 263 }]
+}
+
+test "a wakeup's delay lasts until the task has the processor" {
+  reader = Script { name: "reader", steps: [:sleep(30, :disk), :run(1), :sleep(10, :disk)] }
+  report = run([reader, hog("hog")], until: 150)
+  expect outline(report) == "hog:100 reader:1 hog:49"
+  expect report.tasks[0].wakeup_delays == [70, 0] and report.tasks[0].longest_wait == 70
+}
+
+test "a wait that the end of the run cuts short is still reported" {
+  reader = Script { name: "reader", steps: [:sleep(30, :disk), :run(1)] }
+  report = run([reader, hog("first"), hog("second")], until: 80)
+  expect report.tasks[0] == TaskReport { name: "reader", unfinished_delay: 50, longest_wait: 50 }
+  expect report.tasks[2] == TaskReport { name: "second", longest_wait: 80 }
+}
+
+test "typing is answered at once while computations run" {
+  editor = Script { name: "editor", steps: [:sleep(120, :event), :run(3), :repeat] }
+  report = run([editor, hog("a"), hog("b"), hog("c"), hog("d")], until: 123_000)
+  expect report.tasks[0].wakeup_delays == List.filled(1000, 0)
+  expect report.tasks[0].longest_wait == 0
+}
+
+test "the same sleeps wait longer if they're for the disk" {
+  reason = each(Reason.all)
+  sleeper = Script { name: "sleeper", steps: [:sleep(900, reason), :run(1)] }
+  rival = Script { ..hog("rival", nice: -3), start: 890 }
+  report = run([sleeper, rival], until: 2000)
+  expect report.tasks[0].wakeup_delays == if reason is :disk { [105] } else { [0] }
+}
+
+test "a child follows its own steps, on half of its parent's slice" {
+  make = Script { name: "make", steps: [:run(20), :fork("cc", [:run(70)]), :run(50)] }
+  report = run([make], until: 1000)
+  expect outline(report) == "make:60 cc:40 make:10 cc:30"
+  expect report.tasks.map(task => task.exited_at) == [110, 140]
+}
+
+test "a task whose slice ends with its work takes its next step in its next turn" {
+  report = run([Script { name: "a", steps: [:run(100)] }, hog("b")], until: 300)
+  expect report.tasks[0].exited_at == 200
+}
+
+test "a loop that takes no time is refused" {
+  step = each(Step.run(0), :sleep(0, :event), :fork("child", [:run(1)]))
+  spinner = Script { name: "spinner", steps: [step, :repeat, :run(1)] }
+  expect run([spinner], until: 10) fails EndlessLoop { name: "spinner" }
+}
+
+test "the longest times don't overflow" {
+  longest = Int.max_value()
+  sleeper = Script { name: "a", steps: [:run(1), :sleep(longest, :event)] }
+  late = Script { name: "b", start: longest - 1, steps: [:run(longest)] }
+  expect outline(run([sleeper, late], until: longest)) == "a:1 idle:{longest - 2} b:1"
+}
