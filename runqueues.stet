@@ -5,6 +5,7 @@
 
 pub module
 
+import cost
 import ./policy
 import ./priority_arrays { PriorityArrays }
 
@@ -41,6 +42,7 @@ type Task {
   slice: Ticks = 0,
   credit: Ticks = 0,
   slept_at: Ticks = 0,
+  queued_at: ProofOnly<Ticks> = proof_only(0),
 }
 
 // The running task stays at the front of its queue. So a more urgent task preempts it just by
@@ -54,9 +56,16 @@ pub type Scheduler {
   tasks: List<Task> = [],
   arrays: PriorityArrays,
 }
+  claim every pub method {
+    if (old self).is_valid() { @is_valid() and @has_dated_expiries(old self) }
+  }
+  // No call's work depends on the number of tasks.
+  claim every pub method except [grow_to] { cost.steps() <= 10 }
 
 // The caller picks each task's id from 0..capacity, usually as its index in the process table.
 pub fn Scheduler.new(capacity: Capacity, settings: Settings = Settings {}) -> Scheduler {
+  claim result.is_valid()
+
   var scheduler = Scheduler { settings, arrays: PriorityArrays.new() }
   scheduler.grow_to(capacity)
   scheduler
@@ -69,7 +78,16 @@ pub fn Scheduler.grow_to(edit self, capacity: Capacity) {
 }
 
 // The task that has the processor, or none if it's idle.
-pub fn Scheduler.current(self) -> TaskId? { @arrays.first() }
+pub fn Scheduler.current(self) -> TaskId? {
+  claim never allocates
+  claim cost.steps() <= 10
+  claim if result is some(id) { @array_of(id) == :active }
+  claim if @is_valid() {
+    (result is none) == every id: TaskId { not @is_runnable(id) }
+  }
+
+  @arrays.first()
+}
 
 // The array that a task is in, or none if it can't run.
 pub fn Scheduler.array_of(self, id: TaskId) -> Array? { @arrays.array_of(id) }
@@ -94,6 +112,8 @@ pub fn Scheduler.is_starving(self) -> Bool { @now - @waiting_since > @settings.s
 
 // Adds a task, with a full slice and a bonus of 0. In a starving round, it waits for the next one.
 pub fn Scheduler.spawn(edit self, id: TaskId, nice: Nice = 0) fails Refusal {
+  claim never allocates
+
   @check_unused(id)
   @tasks[id] = Task { state: :runnable, nice, credit: @settings.credit_for(0) }
   @give_new_slice(id, may_stay_active: true)
@@ -103,6 +123,20 @@ pub fn Scheduler.spawn(edit self, id: TaskId, nice: Nice = 0) fails Refusal {
 // slice. The parent keeps the odd tick and the processor. A child whose half is nothing has no turn
 // in this round, so it starts in the expired array.
 pub fn Scheduler.fork(edit self, child: TaskId) fails Refusal {
+  spec before = old self
+
+  claim never allocates
+  claim succeeds
+    == (before.current() is not none and child < before.tasks.size and not before.has(child))
+  claim if fails { identical(self, before) }
+  claim if succeeds and before.is_valid() and before.current() is some(parent) {
+    @slice_left(parent) + @slice_left(child) == before.slice_left(parent)
+      and @slice_left(child) == before.slice_left(parent) / 2
+      and every other: TaskId {
+        other == parent or other == child or @slice_left(other) == before.slice_left(other)
+      }
+  }
+
   parent = @current() else fail :nothing_running
   @check_unused(child)
   share = @tasks[parent].slice / 2
@@ -113,6 +147,8 @@ pub fn Scheduler.fork(edit self, child: TaskId) fails Refusal {
 
 // Ends the current task, and frees its id.
 pub fn Scheduler.exit(edit self) fails Refusal {
+  claim never allocates
+
   id = @current() else fail :nothing_running
   @tasks[id].state = :unused
   @arrays.remove_first()
@@ -121,6 +157,8 @@ pub fn Scheduler.exit(edit self) fails Refusal {
 
 // Puts the current task to sleep until `wake` is called. It keeps the rest of its slice.
 pub fn Scheduler.sleep(edit self, reason: Reason) fails Refusal {
+  claim never allocates
+
   id = @current() else fail :nothing_running
   @tasks[id].state = :asleep(reason)
   @tasks[id].slept_at = @now
@@ -131,6 +169,8 @@ pub fn Scheduler.sleep(edit self, reason: Reason) fails Refusal {
 // Credits a task for its sleep and puts it in the active array, where it may preempt the current
 // task. Returns false if it wasn't asleep, which is normal when two events race to wake it.
 pub fn Scheduler.wake(edit self, id: TaskId) -> Bool {
+  claim never allocates
+
   edit task = @tasks.get(id) else return false
   :asleep(reason) = task.state else return false
   task.credit = @settings.credit_after_sleep(task.credit, @now - task.slept_at, reason)
@@ -140,11 +180,37 @@ pub fn Scheduler.wake(edit self, id: TaskId) -> Bool {
 }
 
 // Charges one tick to the current task. A timer interrupt calls this.
-pub fn Scheduler.tick(edit self) { _ = @advance(1) }
+pub fn Scheduler.tick(edit self) {
+  claim never allocates
+
+  _ = @advance(1)
+}
 
 // Does the work of up to `most` ticks at once, for a kernel that has no regular timer. It stops
 // early if the current task's slice ends, and returns how many ticks have passed.
 pub fn Scheduler.advance(edit self, most: Ticks) -> Ticks {
+  spec before = old self
+
+  claim never allocates
+  claim @now == before.now + result
+  claim if before.is_valid() and before.current() is some(id) {
+    result == min(most, before.slice_left(id))
+  }
+
+  // Once an expired task has waited past the limit, a task that uses up its slice expires. If that
+  // empties the active array, the swap ends the wait.
+  claim if before.is_valid() and before.current() is some(id) and most >= before.slice_left(id) {
+    every waiter: TaskId {
+      if before.expired_at(waiter) is some(since) and @now - since > @settings.starvation_limit {
+        if before.is_last_active(id) {
+          @array_of(waiter) == :active
+        } else {
+          @array_of(id) == :expired
+        }
+      }
+    }
+  }
+
   id = @current() else {
     @now += most
     @waiting_since = @now
@@ -159,6 +225,20 @@ pub fn Scheduler.advance(edit self, most: Ticks) -> Ticks {
   if task.slice == 0 {
     @arrays.remove_first()
     @give_new_slice(id, may_stay_active: @settings.is_interactive(task.credit))
+    prove @arrays.only_moved(id, before.arrays)
+    prove every other: TaskId {
+      other == id or @expired_at(other) == before.expired_at(other)
+    }
+
+    prove if @array_of(id) == :expired { @arrays.is_empty(:active) == before.is_last_active(id) }
+    prove if before.is_valid() {
+      every waiter: TaskId {
+        if before.expired_at(waiter) is some(since) and @now - since > @settings.starvation_limit {
+          @array_of(id) == :expired and @array_of(waiter) == :expired
+        }
+      }
+    }
+
     @swap_if_spent()
   }
 
@@ -183,6 +263,7 @@ fn Scheduler.give_new_slice(edit self, id: TaskId, may_stay_active: Bool) {
 }
 
 fn Scheduler.enqueue(edit self, id: TaskId, array: Array) {
+  @tasks[id].queued_at = proof_only(@now)
   @arrays.push(id, @settings.priority(@tasks[id].nice, @tasks[id].credit), array)
 }
 
@@ -190,5 +271,39 @@ fn Scheduler.swap_if_spent(edit self) {
   if @arrays.is_empty(:active) {
     @arrays.swap()
     @waiting_since = @now
+  }
+}
+
+// The claims above are written in these terms, which are never compiled.
+
+pub spec fn Scheduler.is_valid(self) -> Bool {
+  @tasks.size == @arrays.capacity()
+    and @waiting_since <= @now
+    and (every id: TaskId { @is_runnable(id) == (@array_of(id) is not none) })
+    and (every task in @tasks { task.state is :unused or task.slice > 0 })
+    and (every id: TaskId {
+      if @expired_at(id) is some(since) { @waiting_since <= since }
+    })
+    and if @arrays.is_empty(:active) { @arrays.is_empty(:expired) and @waiting_since == @now }
+}
+
+// Whether a task exists and isn't asleep.
+pub spec fn Scheduler.is_runnable(self, id: TaskId) -> Bool {
+  @tasks.get(id) is some(task) and task.state is :runnable
+}
+
+pub spec fn Scheduler.is_last_active(self, id: TaskId) -> Bool {
+  every other: TaskId { other == id or @array_of(other) != :active }
+}
+
+// When a task entered the expired array, or none if it isn't there.
+pub spec fn Scheduler.expired_at(self, id: TaskId) -> Int? {
+  if @array_of(id) == :expired and @tasks.get(id) is some(task) { task.queued_at } else { none }
+}
+
+// Whether the tasks that have just expired are dated now, and the others have kept their dates.
+spec fn Scheduler.has_dated_expiries(self, before: Scheduler) -> Bool {
+  every id: TaskId {
+    if @expired_at(id) is some(since) { since == (before.expired_at(id) else @now) }
   }
 }
