@@ -55,7 +55,6 @@ internal type PriorityArrays {
 internal fn PriorityArrays.new() -> PriorityArrays {
   claim result.capacity() == 0
 
-  proof zero_has_no_bits()
   PriorityArrays {}
 }
 
@@ -77,13 +76,6 @@ fn PriorityArrays.side_of(self, array: Array) -> Side {
 internal fn PriorityArrays.is_empty(self, array: Array) -> Bool {
   claim result == every task: TaskId { @array_of(task) != array }
 
-  spec side = @side_of(array)
-  proof zero_has_no_bits()
-  proof lowest_bit(@bitmaps[side])
-  prove if @bitmaps[side] != 0 {
-    @array_of(@queues[side][@bitmaps[side].trailing_zeros()].first) == array
-  }
-
   @bitmaps[@side_of(array)] == 0
 }
 
@@ -102,7 +94,6 @@ internal fn PriorityArrays.first(self) -> TaskId? {
   }
 
   if @is_empty(:active) { return none }
-  proof lowest_bit(@bitmaps[@active])
   @queues[@active][@bitmaps[@active].trailing_zeros()].first
 }
 

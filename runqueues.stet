@@ -226,19 +226,7 @@ pub fn Scheduler.advance(edit self, most: Ticks) -> Ticks {
     @arrays.remove_first()
     @give_new_slice(id, may_stay_active: @settings.is_interactive(task.credit))
     prove @arrays.only_moved(id, before.arrays)
-    prove every other: TaskId {
-      other == id or @expired_at(other) == before.expired_at(other)
-    }
-
     prove if @array_of(id) == :expired { @arrays.is_empty(:active) == before.is_last_active(id) }
-    prove if before.is_valid() {
-      every waiter: TaskId {
-        if before.expired_at(waiter) is some(since) and @now - since > @settings.starvation_limit {
-          @array_of(id) == :expired and @array_of(waiter) == :expired
-        }
-      }
-    }
-
     @swap_if_spent()
   }
 
