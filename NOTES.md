@@ -21,3 +21,17 @@
 5. No task that could run is lost or kept waiting for ever.
 6. Sleeping never costs a task its bonus, and a disk wait earns less than any other sleep.
 7. The timeline accounts for every tick once, and every wakeup's delay is reported.
+
+## Other rules that a user would notice
+- A task's priority is worked out when it's queued: at its start, its wakeup or the end of its slice.
+- Only a strictly more urgent task preempts. The preempted one resumes ahead of its equals.
+- A sleeping task keeps the rest of its slice, and always wakes into the active array, even in a
+  starving round.
+- A child inherits its parent's nice value and bonus, and the parent keeps the processor.
+- What's left of a task's slice when it exits is dropped, and doesn't go back to its parent.
+- A task's nice value never changes, and only the current task can exit.
+- A scripted task needs the processor to sleep, fork or exit. If its slice ends on the last tick of a
+  `run` step, it takes the next step in its next turn.
+- Within one tick, a slice ends first, then tasks start and wake in the order of their ids, and then
+  the current task takes its steps. Steps that take no time are still taken at `until`.
+- A scripted run fails with `EndlessLoop` if a task reaches `repeat` without having taken any time.
