@@ -81,7 +81,12 @@ pub fn Scheduler.grow_to(edit self, capacity: Capacity) {
 pub fn Scheduler.current(self) -> TaskId? {
   claim never allocates
   claim cost.steps() <= 10
-  claim if result is some(id) { @array_of(id) == :active }
+  claim if result is some(id) {
+    @array_of(id) == :active and every other: TaskId {
+      if other != id and @array_of(other) == :active { @arrays.is_ahead(id, other) }
+    }
+  }
+
   claim if @is_valid() {
     (result is none) == every id: TaskId { not @is_runnable(id) }
   }
@@ -182,6 +187,7 @@ pub fn Scheduler.wake(edit self, id: TaskId) -> Bool {
 // Charges one tick to the current task. A timer interrupt calls this.
 pub fn Scheduler.tick(edit self) {
   claim never allocates
+  claim if (old self).is_valid() { @now == old @now + 1 and @has_heeded_the_limit(old self) }
 
   _ = @advance(1)
 }
@@ -197,19 +203,7 @@ pub fn Scheduler.advance(edit self, most: Ticks) -> Ticks {
     result == min(most, before.slice_left(id))
   }
 
-  // Once an expired task has waited past the limit, a task that uses up its slice expires. If that
-  // empties the active array, the swap ends the wait.
-  claim if before.is_valid() and before.current() is some(id) and most >= before.slice_left(id) {
-    every waiter: TaskId {
-      if before.expired_at(waiter) is some(since) and @now - since > @settings.starvation_limit {
-        if before.is_last_active(id) {
-          @array_of(waiter) == :active
-        } else {
-          @array_of(id) == :expired
-        }
-      }
-    }
-  }
+  claim if before.is_valid() { @has_heeded_the_limit(before) }
 
   id = @current() else {
     @now += most
@@ -287,6 +281,22 @@ pub spec fn Scheduler.is_last_active(self, id: TaskId) -> Bool {
 // When a task entered the expired array, or none if it isn't there.
 pub spec fn Scheduler.expired_at(self, id: TaskId) -> Int? {
   if @array_of(id) == :expired and @tasks.get(id) is some(task) { task.queued_at } else { none }
+}
+
+// Once an expired task has waited past the limit, a task that uses up its slice expires. If that
+// empties the active array, the swap ends the wait.
+pub spec fn Scheduler.has_heeded_the_limit(self, before: Scheduler) -> Bool {
+  id = before.current() else return true
+  if @now - before.now < before.slice_left(id) { return true }
+  every waiter: TaskId {
+    if before.expired_at(waiter) is some(since) and @now - since > @settings.starvation_limit {
+      if before.is_last_active(id) {
+        @array_of(waiter) == :active
+      } else {
+        @array_of(id) == :expired
+      }
+    }
+  }
 }
 
 // Whether the tasks that have just expired are dated now, and the others have kept their dates.
