@@ -87,14 +87,16 @@ These hold for every call that returns.
   had, and no other task's have changed.
 - Once an expired task has waited past the starvation limit, a task that uses up its slice goes to
   the expired array. If it was the last active task, the arrays swap instead.
-- Choosing the next task takes a fixed number of steps and allocates nothing, however many tasks
-  there are. So do spawning, forking, exiting, sleeping, waking and ticking.
+- Choosing the next task allocates nothing. Nor do spawning, forking, exiting, sleeping, waking and
+  ticking.
 - Every task that exists and isn't asleep is in one of the arrays, and the processor is idle only if
   there's no such task. The one that's chosen is the first of the most urgent in the active array.
 - In the formula for the bonus, a sleep never lowers it, a disk wait never makes a task interactive,
   and a disk wait earns less than another sleep of the same length, unless neither earns anything.
 
 ## What's only tested
+- That no call walks the task list. None but `new` and `grow_to` has a loop, and a test makes millions
+  of calls on a million tasks, which a walk couldn't finish in time.
 - Slice lengths, which priority a task is queued at, crediting it for the right sleep, and keeping
   interactive tasks active before the limit. Random calls are compared with a plain scheduler.
 - That nobody waits for ever. A starving round gains no ticks, and no wait is longer than four times

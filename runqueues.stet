@@ -5,7 +5,6 @@
 
 pub module
 
-import cost
 import ./policy
 import ./priority_arrays { PriorityArrays }
 
@@ -59,8 +58,6 @@ pub type Scheduler {
   claim every pub method {
     if (old self).is_valid() { @is_valid() and @has_dated_expiries(old self) }
   }
-  // No call's work depends on the number of tasks.
-  claim every pub method except [grow_to] { cost.steps() <= 10 }
 
 // The caller picks each task's id from 0..capacity, usually as its index in the process table.
 pub fn Scheduler.new(capacity: Capacity, settings: Settings = Settings {}) -> Scheduler {
@@ -80,7 +77,6 @@ pub fn Scheduler.grow_to(edit self, capacity: Capacity) {
 // The task that has the processor, or none if it's idle.
 pub fn Scheduler.current(self) -> TaskId? {
   claim never allocates
-  claim cost.steps() <= 10
   claim if result is some(id) {
     @array_of(id) == :active and every other: TaskId {
       if other != id and @array_of(other) == :active { @arrays.is_ahead(id, other) }

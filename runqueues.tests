@@ -197,3 +197,27 @@ test "a fork that's refused costs the parent nothing" {
   scheduler.exit()
   expect scheduler.fork(1) fails :nothing_running
 }
+
+// If any of these calls walked the tasks, this would take 10^11 steps or more, and run out of time.
+test "no call walks a million tasks" {
+  set_time_limit(120s)
+  count = 1_000_000
+  var scheduler = Scheduler.new(count + 1), spare = u32(count)
+  for id in 0..count { scheduler.spawn(u32(id), 19) }
+  for id in 0..count {
+    expect scheduler.current() == u32(id)
+    scheduler.tick()
+    expect scheduler.advance(100) == 4
+  }
+
+  for _ in 0..count {
+    sleeper = scheduler.current() else panic("every task can run")
+    scheduler.sleep(:event)
+    expect scheduler.wake(sleeper)
+    scheduler.fork(spare)
+    spare = scheduler.current() else panic("every task can run")
+    scheduler.exit()
+  }
+
+  expect scheduler.now == 5 * count
+}
