@@ -221,3 +221,41 @@ test "no call walks a million tasks" {
 
   expect scheduler.now == 5 * count
 }
+
+// The test above hardly ever swaps the arrays, and is never idle. Each pass of this one swaps them
+// in every way that there is. Its two tasks are in the middle, so that a search from either end is
+// long.
+test "no swap or idle tick walks a million sleeping tasks" {
+  set_time_limit(120s)
+  count = 1_000_000
+  passes = 200_000
+  (first, second) = (u32(count / 2), u32(count / 2 + 1))
+  var scheduler = Scheduler.new(count)
+  for id in 0..count {
+    if u32(id) == second { continue }
+    scheduler.spawn(u32(id), 19)
+    scheduler.sleep(:disk)
+  }
+
+  for _ in 0..passes {
+    expect scheduler.current() is none
+    scheduler.tick()
+    expect scheduler.advance(2) == 2
+
+    // The first task's slice ends, and then the second's does.
+    expect scheduler.wake(first)
+    scheduler.spawn(second, 19)
+    expect scheduler.run_slices(2) == [(first, 5), (second, 5)]
+    expect scheduler.array_of(first) == :active
+
+    // The second exits while the first is expired.
+    expect scheduler.run_slices(1) == [(first, 5)]
+    scheduler.exit()
+    expect scheduler.current() == first
+
+    // The first sleeps, and leaves nothing to run.
+    scheduler.sleep(:disk)
+  }
+
+  expect scheduler.now == 18 * passes
+}
