@@ -95,8 +95,9 @@ These hold for every call that returns.
   and a disk wait earns less than another sleep of the same length, unless neither earns anything.
 
 ## What's only tested
-- That no call walks the task list. None but `new` and `grow_to` has a loop, and a test makes millions
-  of calls on a million tasks, which a walk couldn't finish in time.
+- That no call walks the task list. None but `new` and `grow_to` has a loop. Two tests make millions
+  of calls, on a million runnable tasks and on a million sleeping ones, which a walk couldn't finish
+  in time. test/slowest_call.stet times single calls, swaps included, to catch a walk that's rare.
 - Slice lengths, which priority a task is queued at, crediting it for the right sleep, and keeping
   interactive tasks active before the limit. Random calls are compared with a plain scheduler.
 - That nobody waits for ever. A starving round gains no ticks, and no wait is longer than four times
