@@ -85,6 +85,11 @@ NOTES.md has the finer points.
 These hold for every call that returns.
 - After a fork, the parent's and the child's ticks for this round add up to exactly what the parent
   had, and no other task's have changed.
+- No other call creates a tick unnoticed. Each tick that passes comes out of the running task's slice,
+  and a sleep and a wakeup leave a slice as it was. A task gets a new slice only when it's spawned or
+  has used up its last, or for the next round if a fork left it nothing. No call changes the slice of
+  a task that it isn't about, except that a swap gives each expired task one full slice.
+- A call is refused only for a bad id or when nothing is running, and then it changes nothing.
 - Once an expired task has waited past the starvation limit, a task that uses up its slice goes to
   the expired array. If it was the last active task, the arrays swap instead.
 - Choosing the next task allocates nothing. Nor do spawning, forking, exiting, sleeping, waking and

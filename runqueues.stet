@@ -58,10 +58,13 @@ pub type Scheduler {
   claim every pub method {
     if (old self).is_valid() { @is_valid() and @has_dated_expiries(old self) }
   }
+  claim every pub method { @settings == old @settings }
+  claim every pub method except [tick, advance] { @now == old @now }
 
 // The caller picks each task's id from 0..capacity, usually as its index in the process table.
 pub fn Scheduler.new(capacity: Capacity, settings: Settings = Settings {}) -> Scheduler {
-  claim result.is_valid()
+  claim result.is_valid() and result.settings == settings and result.now == 0
+  claim result.tasks.size == capacity and every id: TaskId { not result.has(id) }
 
   var scheduler = Scheduler { settings, arrays: PriorityArrays.new() }
   scheduler.grow_to(capacity)
@@ -70,6 +73,9 @@ pub fn Scheduler.new(capacity: Capacity, settings: Settings = Settings {}) -> Sc
 
 // Raises the capacity, if it's lower. Only this and `new` allocate.
 pub fn Scheduler.grow_to(edit self, capacity: Capacity) {
+  claim @tasks.size == max(capacity, old @tasks.size)
+  claim every id: TaskId { @has_left_alone(id, old self, ends_round: false) }
+
   @tasks.grow_to(capacity, Task {})
   @arrays.grow_to(capacity)
 }
@@ -113,7 +119,16 @@ pub fn Scheduler.is_starving(self) -> Bool { @now - @waiting_since > @settings.s
 
 // Adds a task, with a full slice and a bonus of 0. In a starving round, it waits for the next one.
 pub fn Scheduler.spawn(edit self, id: TaskId, nice: Nice = 0) fails Refusal {
+  spec before = old self
+
   claim never allocates
+  claim succeeds == (id < before.tasks.size and not before.has(id))
+  claim if fails { identical(self, before) }
+  claim if succeeds and before.is_valid() {
+    @is_runnable(id)
+      and @slice_left(id) == (if before.is_starving() { 0 } else { @settings.full_slice(nice) })
+      and @has_changed_only(id, before, ends_round: false)
+  }
 
   @check_unused(id)
   @tasks[id] = Task { state: :runnable, nice, credit: @settings.credit_for(0) }
@@ -134,7 +149,7 @@ pub fn Scheduler.fork(edit self, child: TaskId) fails Refusal {
     @slice_left(parent) + @slice_left(child) == before.slice_left(parent)
       and @slice_left(child) == before.slice_left(parent) / 2
       and every other: TaskId {
-        other == parent or other == child or @slice_left(other) == before.slice_left(other)
+        other == parent or other == child or @has_left_alone(other, before, ends_round: false)
       }
   }
 
@@ -148,7 +163,14 @@ pub fn Scheduler.fork(edit self, child: TaskId) fails Refusal {
 
 // Ends the current task, and frees its id.
 pub fn Scheduler.exit(edit self) fails Refusal {
+  spec before = old self
+
   claim never allocates
+  claim succeeds == (before.current() is not none)
+  claim if fails { identical(self, before) }
+  claim if before.is_valid() and before.current() is some(id) {
+    not @has(id) and @has_changed_only(id, before, ends_round: before.is_last_active(id))
+  }
 
   id = @current() else fail :nothing_running
   @tasks[id].state = :unused
@@ -158,7 +180,16 @@ pub fn Scheduler.exit(edit self) fails Refusal {
 
 // Puts the current task to sleep until `wake` is called. It keeps the rest of its slice.
 pub fn Scheduler.sleep(edit self, reason: Reason) fails Refusal {
+  spec before = old self
+
   claim never allocates
+  claim succeeds == (before.current() is not none)
+  claim if fails { identical(self, before) }
+  claim if before.is_valid() and before.current() is some(id) {
+    @is_asleep(id)
+      and @slice_left(id) == before.slice_left(id)
+      and @has_changed_only(id, before, ends_round: before.is_last_active(id))
+  }
 
   id = @current() else fail :nothing_running
   @tasks[id].state = :asleep(reason)
@@ -170,7 +201,16 @@ pub fn Scheduler.sleep(edit self, reason: Reason) fails Refusal {
 // Credits a task for its sleep and puts it in the active array, where it may preempt the current
 // task. Returns false if it wasn't asleep, which is normal when two events race to wake it.
 pub fn Scheduler.wake(edit self, id: TaskId) -> Bool {
+  spec before = old self
+
   claim never allocates
+  claim result == before.is_asleep(id)
+  claim result or identical(self, before)
+  claim if result and before.is_valid() {
+    @array_of(id) == :active
+      and @slice_left(id) == before.slice_left(id)
+      and @has_changed_only(id, before, ends_round: false)
+  }
 
   edit task = @tasks.get(id) else return false
   :asleep(reason) = task.state else return false
@@ -184,6 +224,7 @@ pub fn Scheduler.wake(edit self, id: TaskId) -> Bool {
 pub fn Scheduler.tick(edit self) {
   claim never allocates
   claim if (old self).is_valid() { @now == old @now + 1 and @has_heeded_the_limit(old self) }
+  claim if (old self).is_valid() { @has_charged_the_time(old self) }
 
   _ = @advance(1)
 }
@@ -199,7 +240,9 @@ pub fn Scheduler.advance(edit self, most: Ticks) -> Ticks {
     result == min(most, before.slice_left(id))
   }
 
+  claim if before.current() is none { result == most }
   claim if before.is_valid() { @has_heeded_the_limit(before) }
+  claim if before.is_valid() { @has_charged_the_time(before) }
 
   id = @current() else {
     @now += most
@@ -258,7 +301,12 @@ pub spec fn Scheduler.is_valid(self) -> Bool {
   @tasks.size == @arrays.capacity()
     and @waiting_since <= @now
     and (every id: TaskId { @is_runnable(id) == (@array_of(id) is not none) })
-    and (every task in @tasks { task.state is :unused or task.slice > 0 })
+    and (every id: TaskId {
+      if @has(id) { 0 < @task(id).slice <= @full_slice(id) }
+    })
+    and (every id: TaskId {
+      if @array_of(id) == :expired { @task(id).slice == @full_slice(id) }
+    })
     and (every id: TaskId {
       if @expired_at(id) is some(since) { @waiting_since <= since }
     })
@@ -270,6 +318,12 @@ pub spec fn Scheduler.is_runnable(self, id: TaskId) -> Bool {
   @tasks.get(id) is some(task) and task.state is :runnable
 }
 
+pub spec fn Scheduler.is_asleep(self, id: TaskId) -> Bool { @task(id).state is :asleep(_) }
+
+spec fn Scheduler.task(self, id: TaskId) -> Task { @tasks.get(id) else Task {} }
+
+pub spec fn Scheduler.full_slice(self, id: TaskId) -> Int { @settings.full_slice(@task(id).nice) }
+
 pub spec fn Scheduler.is_last_active(self, id: TaskId) -> Bool {
   every other: TaskId { other == id or @array_of(other) != :active }
 }
@@ -277,6 +331,54 @@ pub spec fn Scheduler.is_last_active(self, id: TaskId) -> Bool {
 // When a task entered the expired array, or none if it isn't there.
 pub spec fn Scheduler.expired_at(self, id: TaskId) -> Int? {
   if @array_of(id) == :expired and @tasks.get(id) is some(task) { task.queued_at } else { none }
+}
+
+// Whether a task is just as it was, with the same ticks. The exception is that the end of a round
+// makes an expired task active, with one full slice.
+pub spec fn Scheduler.has_left_alone(
+  self,
+  id: TaskId,
+  before: Scheduler,
+  ends_round: Bool,
+) -> Bool {
+  identical(@task(id), before.task(id))
+    and if ends_round and before.array_of(id) == :expired {
+      @array_of(id) == :active and @slice_left(id) == before.full_slice(id)
+    } else {
+      @array_of(id) == before.array_of(id) and @slice_left(id) == before.slice_left(id)
+    }
+}
+
+pub spec fn Scheduler.has_changed_only(
+  self,
+  id: TaskId,
+  before: Scheduler,
+  ends_round: Bool,
+) -> Bool {
+  every other: TaskId { other == id or @has_left_alone(other, before, ends_round) }
+}
+
+// Every tick that passes comes out of the current task's slice, and out of no other. Only a task
+// that has used all of its slice gets a new one.
+pub spec fn Scheduler.has_charged_the_time(self, before: Scheduler) -> Bool {
+  id = before.current()
+    else return every other: TaskId { @has_left_alone(other, before, ends_round: false) }
+  left = before.slice_left(id) - (@now - before.now)
+  if left != 0 {
+    return @array_of(id) == :active
+      and @slice_left(id) == left
+      and @has_changed_only(id, before, ends_round: false)
+  }
+
+  is_starving = @now - before.waiting_since > @settings.starvation_limit
+  stays_active = @settings.is_interactive(@task(id).credit) and not is_starving
+  ends_round = not stays_active and before.is_last_active(id)
+  @has_changed_only(id, before, ends_round)
+    and if stays_active or ends_round {
+      @array_of(id) == :active and @slice_left(id) == before.full_slice(id)
+    } else {
+      @array_of(id) == :expired and @slice_left(id) == 0
+    }
 }
 
 // Once an expired task has waited past the limit, a task that uses up its slice expires. If that

@@ -84,6 +84,14 @@ test "a task that has earned a bonus preempts on waking, with the slice that it 
   expect scheduler.bonus(0) == 2 and scheduler.current() == 0 and scheduler.slice_left(0) == 90
 }
 
+test "a sleep doesn't refill a slice, however many rounds go by" {
+  (ticks, reason) = (each(0, 1, 5000), each(Reason.all))
+  var scheduler = with_tasks([0, 0, 0])
+  _ = scheduler.advance(99)
+  scheduler.nap(ticks, reason)
+  expect scheduler.slice_left(0) == 1
+}
+
 test "a task that wakes at the running task's priority waits its turn" {
   var scheduler = with_tasks([0, 0])
   scheduler.nap(50, :event)
