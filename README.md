@@ -96,15 +96,20 @@ These hold for every call that returns.
   ticking.
 - Every task that exists and isn't asleep is in one of the arrays, and the processor is idle only if
   there's no such task. The one that's chosen is the first of the most urgent in the active array.
-- In the formula for the bonus, a sleep never lowers it, a disk wait never makes a task interactive,
-  and a disk wait earns less than another sleep of the same length, unless neither earns anything.
+- A task that starts, wakes or gets a new slice is queued at the priority that it has earned, behind
+  its equals, and keeps that place. A new or woken task preempts only a less urgent one, and a child
+  never preempts its parent.
+- An interactive task gets its next slice in the active array, unless the round is starving.
+- A wakeup credits a task for its own sleep's length and reason, and each tick that it runs costs it
+  one. A sleep never lowers a bonus, and a disk wait never makes a task interactive. A disk wait earns
+  less than another sleep of the same length, unless neither earns anything.
 
 ## What's only tested
 - That no call walks the task list. None but `new` and `grow_to` has a loop. Two tests make millions
   of calls, on a million runnable tasks and on a million sleeping ones, which a walk couldn't finish
   in time. test/slowest_call.stet times single calls, swaps included, to catch a walk that's rare.
-- Slice lengths, which priority a task is queued at, crediting it for the right sleep, and keeping
-  interactive tasks active before the limit. Random calls are compared with a plain scheduler.
+- The formulas' exact numbers: the slice and the priority that a nice value gives, and how much a
+  sleep earns. Random calls are compared with a plain scheduler.
 - That nobody waits for ever. A starving round gains no ticks, and no wait is longer than four times
   the starvation limit plus two of the longest slices for each task.
 - All of `scripted`. Random scripts are compared with a run that's made a tick at a time.

@@ -34,7 +34,8 @@ pub data Settings {
 
 // Runs from twice the base slice at nice -20 to a twentieth of it at nice 19.
 internal fn Settings.full_slice(self, nice: Nice) -> Ticks {
-  claim result >= 1
+  claim 1 <= result <= 2 * @base_slice
+  claim if nice == 0 { result == @base_slice }
 
   (@base_slice * (20 - nice)).ceil_div(20)
 }
@@ -50,6 +51,8 @@ internal fn Settings.bonus(self, credit: Ticks) -> Bonus {
 }
 
 internal fn Settings.is_interactive(self, credit: Ticks) -> Bool {
+  claim result == (@bonus(credit) >= 2)
+
   credit >= @credit_for(interactive_bonus)
 }
 

@@ -130,6 +130,10 @@ pub fn Scheduler.spawn(edit self, id: TaskId, nice: Nice = 0) fails Refusal {
       and @has_changed_only(id, before, ends_round: false)
   }
 
+  claim if succeeds and before.is_valid() {
+    @task(id).nice == nice and @bonus(id) == 0 and @has_joined_in_turn(id, before)
+  }
+
   @check_unused(id)
   @tasks[id] = Task { state: :runnable, nice, credit: @settings.credit_for(0) }
   @give_new_slice(id, may_stay_active: true)
@@ -150,6 +154,17 @@ pub fn Scheduler.fork(edit self, child: TaskId) fails Refusal {
       and @slice_left(child) == before.slice_left(parent) / 2
       and every other: TaskId {
         other == parent or other == child or @has_left_alone(other, before, ends_round: false)
+      }
+  }
+
+  claim if succeeds and before.is_valid() and before.current() is some(parent) {
+    @current() == parent
+      and @is_runnable(child)
+      and @is_at_back(child)
+      and @arrays.ticket(parent) == before.arrays.ticket(parent)
+      and every id in [parent, child] {
+        @task(id).nice == before.task(parent).nice
+          and @task(id).credit == before.task(parent).credit
       }
   }
 
@@ -191,6 +206,10 @@ pub fn Scheduler.sleep(edit self, reason: Reason) fails Refusal {
       and @has_changed_only(id, before, ends_round: before.is_last_active(id))
   }
 
+  claim if before.is_valid() and before.current() is some(id) {
+    identical(@task(id), Task { ..before.task(id), state: :asleep(reason), slept_at: @now })
+  }
+
   id = @current() else fail :nothing_running
   @tasks[id].state = :asleep(reason)
   @tasks[id].slept_at = @now
@@ -212,6 +231,18 @@ pub fn Scheduler.wake(edit self, id: TaskId) -> Bool {
       and @has_changed_only(id, before, ends_round: false)
   }
 
+  claim if result and before.is_valid() {
+    @has_credited_the_sleep(id, before) and @has_joined_in_turn(id, before)
+  }
+
+  // Whatever the formula is, a sleep doesn't lower a bonus, and a disk wait doesn't raise one
+  // past 1.
+  claim if before.bonus(id) is some(had) {
+    @bonus(id) is some(has)
+      and has >= had
+      and if before.task(id).state is :asleep(:disk) { has <= max(had, 1) }
+  }
+
   edit task = @tasks.get(id) else return false
   :asleep(reason) = task.state else return false
   task.credit = @settings.credit_after_sleep(task.credit, @now - task.slept_at, reason)
@@ -224,7 +255,9 @@ pub fn Scheduler.wake(edit self, id: TaskId) -> Bool {
 pub fn Scheduler.tick(edit self) {
   claim never allocates
   claim if (old self).is_valid() { @now == old @now + 1 and @has_heeded_the_limit(old self) }
-  claim if (old self).is_valid() { @has_charged_the_time(old self) }
+  claim if (old self).is_valid() {
+    @has_charged_the_time(old self) and @has_run_in_turn(old self)
+  }
 
   _ = @advance(1)
 }
@@ -242,7 +275,7 @@ pub fn Scheduler.advance(edit self, most: Ticks) -> Ticks {
 
   claim if before.current() is none { result == most }
   claim if before.is_valid() { @has_heeded_the_limit(before) }
-  claim if before.is_valid() { @has_charged_the_time(before) }
+  claim if before.is_valid() { @has_charged_the_time(before) and @has_run_in_turn(before) }
 
   id = @current() else {
     @now += most
@@ -308,6 +341,10 @@ pub spec fn Scheduler.is_valid(self) -> Bool {
       if @array_of(id) == :expired { @task(id).slice == @full_slice(id) }
     })
     and (every id: TaskId {
+      if @is_runnable(id) { @arrays.ticket(id).priority <= @earned_priority(id) }
+    })
+    and (every id: TaskId { @task(id).slept_at <= @now })
+    and (every id: TaskId {
       if @expired_at(id) is some(since) { @waiting_since <= since }
     })
     and if @arrays.is_empty(:active) { @arrays.is_empty(:expired) and @waiting_since == @now }
@@ -333,8 +370,8 @@ pub spec fn Scheduler.expired_at(self, id: TaskId) -> Int? {
   if @array_of(id) == :expired and @tasks.get(id) is some(task) { task.queued_at } else { none }
 }
 
-// Whether a task is just as it was, with the same ticks. The exception is that the end of a round
-// makes an expired task active, with one full slice.
+// Whether a task is just as it was, with the same ticks and the same place in its queue. The
+// exception is that the end of a round makes an expired task active, with one full slice.
 pub spec fn Scheduler.has_left_alone(
   self,
   id: TaskId,
@@ -342,6 +379,7 @@ pub spec fn Scheduler.has_left_alone(
   ends_round: Bool,
 ) -> Bool {
   identical(@task(id), before.task(id))
+    and @arrays.ticket(id) == before.arrays.ticket(id)
     and if ends_round and before.array_of(id) == :expired {
       @array_of(id) == :active and @slice_left(id) == before.full_slice(id)
     } else {
@@ -379,6 +417,53 @@ pub spec fn Scheduler.has_charged_the_time(self, before: Scheduler) -> Bool {
     } else {
       @array_of(id) == :expired and @slice_left(id) == 0
     }
+}
+
+// The priority that a task would get if it were queued now.
+pub spec fn Scheduler.earned_priority(self, id: TaskId) -> Int {
+  @settings.priority(@task(id).nice, @task(id).credit)
+}
+
+// Whether a task is queued at the priority that it has earned, behind all of its equals.
+pub spec fn Scheduler.is_at_back(self, id: TaskId) -> Bool {
+  @arrays.ticket(id).priority == @earned_priority(id) and every other: TaskId {
+    if other != id
+        and @array_of(other) == @array_of(id)
+        and @arrays.ticket(other).priority == @earned_priority(id) {
+      @arrays.is_ahead(other, id)
+    }
+  }
+}
+
+// A task that starts or wakes takes the processor only from a strictly less urgent one.
+pub spec fn Scheduler.has_joined_in_turn(self, id: TaskId, before: Scheduler) -> Bool {
+  running = before.current() else return @is_at_back(id) and @current() == id
+  preempts =
+    @array_of(id) == :active and @earned_priority(id) < before.arrays.ticket(running).priority
+  @is_at_back(id) and @current() == if preempts { id } else { running }
+}
+
+// Running spends credit. A task keeps its place until its slice ends, and then goes to the back.
+pub spec fn Scheduler.has_run_in_turn(self, before: Scheduler) -> Bool {
+  id = before.current() else return true
+  ran = @now - before.now
+  @task(id).nice == before.task(id).nice
+    and @task(id).credit == max(before.task(id).credit - ran, 0)
+    and if ran == before.slice_left(id) {
+      @is_at_back(id)
+    } else {
+      @current() == id and @arrays.ticket(id) == before.arrays.ticket(id)
+    }
+}
+
+// A task is credited for the reason that it gave, and for just the time since it went to sleep.
+pub spec fn Scheduler.has_credited_the_sleep(self, id: TaskId, before: Scheduler) -> Bool {
+  sleeper = before.task(id)
+  sleeper.state is :asleep(reason)
+    and sleeper.slept_at <= @now
+    and @task(id).nice == sleeper.nice
+    and @task(id).credit
+      == @settings.credit_after_sleep(sleeper.credit, @now - sleeper.slept_at, reason)
 }
 
 // Once an expired task has waited past the limit, a task that uses up its slice expires. If that
