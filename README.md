@@ -96,6 +96,9 @@ These hold for every call that returns.
   ticking.
 - Every task that exists and isn't asleep is in one of the arrays, and the processor is idle only if
   there's no such task. The one that's chosen is the first of the most urgent in the active array.
+- Nobody waits for ever, whatever calls are made. A starving round gains no ticks, and a task that
+  could run gets a tick, unless it sleeps or exits first, within three times the starvation limit plus
+  four base slices for each task. That counts the most tasks, asleep or not, that exist at once.
 - A task that starts, wakes or gets a new slice is queued at the priority that it has earned, behind
   its equals, and keeps that place. A new or woken task preempts only a less urgent one, and a child
   never preempts its parent.
@@ -110,8 +113,6 @@ These hold for every call that returns.
   in time. test/slowest_call.stet times single calls, swaps included, to catch a walk that's rare.
 - The formulas' exact numbers: the slice and the priority that a nice value gives, and how much a
   sleep earns. Random calls are compared with a plain scheduler.
-- That nobody waits for ever. A starving round gains no ticks, and no wait is longer than four times
-  the starvation limit plus two of the longest slices for each task.
 - All of `scripted`. Random scripts are compared with a run that's made a tick at a time.
 
 Indexes and sums that aren't proved safe are checked at run time. So taking a `Scheduler`'s clock past

@@ -164,6 +164,24 @@ test "a stream of new tasks can't starve an old one" {
   expect scheduler.current() == 0 and scheduler.array_of(1) == :expired
 }
 
+test "the longest wait really is about three starvation limits" {
+  settings = Settings { base_slice: 1, ticks_per_bonus: 1000, starvation_limit: 100 }
+  var scheduler = with_rested_task(settings)
+  scheduler.spawn(1, 19)
+  scheduler.spawn(2, 19)
+  scheduler.tick()
+  expired_at = scheduler.now
+  expect scheduler.wake(0)
+
+  // Task 0 holds up this round for one limit, and the next for two, since task 3 expires late in
+  // it.
+  while scheduler.array_of(1) == :expired { scheduler.tick() }
+  for _ in 0..98 { scheduler.tick() }
+  scheduler.spawn(3, -20)
+  while scheduler.current() != 1 { scheduler.tick() }
+  expect scheduler.now - expired_at == 303
+}
+
 test "idle time starves nobody" { expect not with_rested_task(brisk).is_starving() }
 
 test "a fork divides what's left of the slice" {

@@ -108,7 +108,7 @@ test "no call adds ticks to a starving round, and each tick that passes is one o
 test "a task that could run does so by the end of the next round" (seed: u32) {
   var rng = random.new(seed)
   settings = random_settings(edit rng)
-  longest_round = 2 * settings.starvation_limit + capacity * 2 * settings.base_slice
+  longest_wait = 3 * settings.starvation_limit + capacity * 4 * settings.base_slice
   var scheduler = Scheduler.new(capacity, settings), waiting_since = [0; capacity]
   for _ in 0..calls_in_a_run {
     before = copy scheduler
@@ -117,7 +117,7 @@ test "a task that could run does so by the end of the next round" (seed: u32) {
       array = before.array_of(u32(id))
       if array is not none { expect before.current() is not none }
       if array is none or before.current() == u32(id) { waiting_since[id] = scheduler.now }
-      expect scheduler.now - waiting_since[id] <= 2 * longest_round
+      expect scheduler.now - waiting_since[id] <= longest_wait
     }
   }
 }

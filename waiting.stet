@@ -1,0 +1,218 @@
+// Proves that a task that could run does so within a fixed time, whatever calls are made. Nothing
+// here is compiled.
+//
+// A round is starving within two starvation limits of its start. From then on it gains no ticks, so
+// it ends when the slices in it are spent. A task runs in this round, or else in the next.
+
+part of runqueues
+
+// Any series of calls makes such a history, since each of them claims `is_valid` and `follows`. The
+// longest slice is twice the base slice.
+pub proof fn nobody_waits_for_ever(history: [Scheduler], id: TaskId, most_tasks: Size) {
+  require history.size > 0
+  require every state in history { state.is_valid() and state.task_count() <= most_tasks }
+  require every at in 1..history.size { history[at].follows(history[at - 1]) }
+  require history[0].is_runnable(id)
+  require every at in 1..history.size { not history[at].has_served(id, history[at - 1]) }
+
+  claim history[history.size - 1].now - history[0].now
+    <= 3 * history[0].settings.starvation_limit + 4 * history[0].settings.base_slice * most_tasks
+
+  most_ticks = 2 * history[0].settings.base_slice * most_tasks
+  deadline_holds(history, id, most_tasks, history.size - 1)
+  round_has_few_ticks(history[0], most_tasks)
+  round_has_few_ticks(history[history.size - 1], most_tasks)
+  prove history[0].turn_deadline(id, most_ticks) - history[0].now
+    <= 3 * history[0].settings.starvation_limit + 2 * most_ticks
+}
+
+pub proof fn a_starving_round_gains_no_ticks(before: Scheduler, after: Scheduler) {
+  require before.is_valid(), after.is_valid(), after.follows(before), after.is_starving()
+
+  claim after.ticks_left() <= before.ticks_left() - (after.now - before.now)
+
+  if before.current() is some(running) {
+    prove every child: TaskId {
+      if after.has_shared_ticks(running, child, before) {
+        after.ticks_left() <= before.ticks_left() - (after.now - before.now)
+      }
+    } by {
+      ticks_add_up(before, after, running, child, 1 << 32)
+    }
+
+    prove after.has_shared_ticks(running, running, before)
+      or any child: TaskId { after.has_shared_ticks(running, child, before) }
+  }
+}
+
+// Whether a task ran for a tick or more, or else slept or exited. It isn't enough to be chosen, and
+// then preempted at once.
+pub spec fn Scheduler.has_served(self, id: TaskId, before: Scheduler) -> Bool {
+  before.current() == id and (@now > before.now or not @is_runnable(id))
+}
+
+// What one call may do to the round, and to the tasks that are waiting in it.
+pub spec fn Scheduler.follows(self, before: Scheduler) -> Bool {
+  @settings == before.settings
+    and @now >= before.now
+    and (@has_begun_a_round(before) or @has_continued_the_round(before))
+}
+
+// A round ends only when no active task is waiting for its turn, and then the expired ones are
+// active.
+spec fn Scheduler.has_begun_a_round(self, before: Scheduler) -> Bool {
+  running = before.current() else return @waiting_since == @now
+  @waiting_since == @now
+    and before.is_last_active(running)
+    and @has_served(running, before)
+    and @now - before.now <= before.slice_left(running)
+    and every id: TaskId {
+      if before.array_of(id) == :expired { @array_of(id) == :active }
+    }
+}
+
+// The time until the round starves starts again at most once, when its first task expires.
+spec fn Scheduler.has_continued_the_round(self, before: Scheduler) -> Bool {
+  running = before.current() else return false
+  is_first_expiry = before.arrays.is_empty(:expired)
+    and not @arrays.is_empty(:expired)
+    and @now - before.waiting_since <= @settings.starvation_limit
+  (@waiting_since == before.waiting_since or (is_first_expiry and @waiting_since == @now))
+    and (every id: TaskId {
+      if before.is_runnable(id) and not @has_served(id, before) {
+        @array_of(id) == before.array_of(id)
+      }
+    })
+    and if @is_starving() { @has_gained_no_ticks(running, before) }
+}
+
+spec fn Scheduler.has_gained_no_ticks(self, running: TaskId, before: Scheduler) -> Bool {
+  @slice_left(running) <= before.slice_left(running) - (@now - before.now) and every id: TaskId {
+    @slice_left(id) <= before.slice_left(id) or @has_shared_ticks(running, id, before)
+  }
+}
+
+// Whether the running task has paid for the time and for a child's ticks, and nobody else has
+// gained any. If there's no child, then child is the running task.
+spec fn Scheduler.has_shared_ticks(
+  self,
+  running: TaskId,
+  child: TaskId,
+  before: Scheduler,
+) -> Bool {
+  given = if child == running { 0 } else { @slice_left(child) }
+  @slice_left(running) + given <= before.slice_left(running) - (@now - before.now)
+    and every id: TaskId { id == child or @slice_left(id) <= before.slice_left(id) }
+}
+
+pub spec fn Scheduler.task_count(self) -> Int { @tasks.count(task => task.state is not :unused) }
+
+// What's left of all the slices in this round, including those of sleeping tasks.
+pub spec fn Scheduler.ticks_left(self) -> Int { @ticks_below(1 << 32) }
+
+spec fn Scheduler.ticks_below(self, end: Int) -> Int {
+  decreases end
+
+  claim result >= 0
+  claim every id: TaskId {
+    if id < end <= 1 << 32 { @slice_left(id) <= result }
+  }
+
+  if 0 < end <= 1 << 32 { @ticks_below(end - 1) + @slice_left(u32(end - 1)) } else { 0 }
+}
+
+// The latest that this round can end, if its slices never add up to more than most_ticks.
+spec fn Scheduler.round_deadline(self, most_ticks: Int) -> Int {
+  if @is_starving() { return @now + @ticks_left() }
+  limits = if @arrays.is_empty(:expired) {
+    2 * @settings.starvation_limit
+  } else {
+    @settings.starvation_limit
+  }
+
+  @waiting_since + limits + most_ticks
+}
+
+// The latest that a runnable task can have the processor.
+spec fn Scheduler.turn_deadline(self, id: TaskId, most_ticks: Int) -> Int {
+  next_round = if @array_of(id) == :expired {
+    2 * @settings.starvation_limit + most_ticks
+  } else {
+    0
+  }
+
+  @round_deadline(most_ticks) + next_round
+}
+
+proof fn deadline_holds(history: [Scheduler], id: TaskId, most_tasks: Size, last: Int) {
+  require 0 <= last < history.size
+  require every state in history { state.is_valid() and state.task_count() <= most_tasks }
+  require every at in 1..history.size { history[at].follows(history[at - 1]) }
+  require history[0].is_runnable(id)
+  require every at in 1..last + 1 { not history[at].has_served(id, history[at - 1]) }
+  decreases last
+
+  spec most_ticks = 2 * history[0].settings.base_slice * most_tasks
+
+  claim history[last].is_runnable(id) and history[last].settings == history[0].settings
+  claim history[last].turn_deadline(id, most_ticks) <= history[0].turn_deadline(id, most_ticks)
+
+  if last > 0 {
+    deadline_holds(history, id, most_tasks, last - 1)
+    round_has_few_ticks(history[last - 1], most_tasks)
+    no_call_puts_off_a_turn(history[last - 1], history[last], id, most_ticks)
+  }
+}
+
+proof fn no_call_puts_off_a_turn(before: Scheduler, after: Scheduler, id: TaskId, most_ticks: Int) {
+  require before.is_valid(), after.is_valid(), after.follows(before)
+  require before.is_runnable(id),
+    not after.has_served(id, before),
+    before.ticks_left() <= most_ticks
+
+  claim after.is_runnable(id)
+  claim after.turn_deadline(id, most_ticks) <= before.turn_deadline(id, most_ticks)
+
+  if after.is_starving() { a_starving_round_gains_no_ticks(before, after) }
+}
+
+proof fn ticks_add_up(
+  before: Scheduler,
+  after: Scheduler,
+  running: TaskId,
+  child: TaskId,
+  end: Int,
+) {
+  require 0 <= end <= 1 << 32,
+    after.now >= before.now,
+    after.has_shared_ticks(running, child, before)
+  decreases end
+
+  spec given = if child == running { 0 } else { after.slice_left(child) }
+
+  claim after.ticks_below(end)
+    <= before.ticks_below(end)
+      + (if child < end { given } else { 0 })
+      - (if running < end { given + after.now - before.now } else { 0 })
+
+  if end > 0 { ticks_add_up(before, after, running, child, end - 1) }
+}
+
+proof fn round_has_few_ticks(state: Scheduler, most_tasks: Size) {
+  require state.is_valid(), state.task_count() <= most_tasks
+
+  claim state.ticks_left() <= 2 * state.settings.base_slice * most_tasks
+
+  each_task_has_few_ticks(state, 1 << 32)
+}
+
+proof fn each_task_has_few_ticks(state: Scheduler, end: Int) {
+  require state.is_valid(), 0 <= end <= 1 << 32
+  decreases end
+
+  claim state.ticks_below(end)
+    <= 2 * state.settings.base_slice
+      * state.tasks[..min(end, state.tasks.size)].count(task => task.state is not :unused)
+
+  if end > 0 { each_task_has_few_ticks(state, end - 1) }
+}
