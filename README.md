@@ -106,6 +106,8 @@ These hold for every call that returns.
 - A wakeup credits a task for its own sleep's length and reason, and each tick that it runs costs it
   one. A sleep never lowers a bonus, and a disk wait never makes a task interactive. A disk wait earns
   less than another sleep of the same length, unless neither earns anything.
+- A scripted run's timeline has every tick once, from 0 until the time given or until all its tasks
+  have exited. Each task's `ran` is the total of its spans.
 
 ## What's only tested
 - That no call walks the task list. None but `new` and `grow_to` has a loop. Two tests make millions
@@ -113,7 +115,8 @@ These hold for every call that returns.
   in time. test/slowest_call.stet times single calls, swaps included, to catch a walk that's rare.
 - The formulas' exact numbers: the slice and the priority that a nice value gives, and how much a
   sleep earns. Random calls are compared with a plain scheduler.
-- All of `scripted`. Random scripts are compared with a run that's made a tick at a time.
+- The rest of `scripted`: that tasks follow their steps, that each span names the right task, and the
+  wakeup delays and longest waits. Random scripts are compared with a run that's made a tick at a time.
 
 Indexes and sums that aren't proved safe are checked at run time. So taking a `Scheduler`'s clock past
 2^63 - 1 ticks panics, as does making a `Nice` or a setting that's out of range.

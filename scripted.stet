@@ -41,13 +41,29 @@ EndlessLoop is Shown {
 // Runs until every task has exited, or else until the given time.
 pub fn run(scripts: [Script], until: Ticks, settings: Settings = Settings {}) -> Report
     fails EndlessLoop {
+  claim if succeeds {
+    is_seamless(result.timeline) and end_of(result.timeline) <= until
+  }
+
+  claim if succeeds {
+    every id, task in result.tasks { task.ran == ticks_of(id, result.timeline) }
+  }
+
+  claim if succeeds {
+    end_of(result.timeline) == until or every task in result.tasks { task.exited_at is not none }
+  }
+
   var machine = Machine { scheduler: Scheduler.new(0, settings), until }
   for script in scripts {
+    invariant machine.is_valid() and machine.until == until and machine.scheduler.now == 0
+
     id = machine.add_process(script.name, script.steps)
     machine.alarms.push(Alarm { at: script.start, task: id }, rings_before)
   }
 
   while machine.unfinished > 0 {
+    invariant machine.is_valid() and machine.until == until
+
     machine.ring_alarms(scripts)
     if machine.scheduler.current() is some(id) {
       machine.end_wait(id)
@@ -89,9 +105,15 @@ type Machine {
   alarms: Heap<Alarm> = Heap(),
   timeline: List<Span> = [],
 }
+  claim every method { @until == old @until }
+  claim every method except [pass_time] {
+    @scheduler.now == old @scheduler.now and if (old self).is_valid() { @is_valid() }
+  }
 
 fn Machine.add_process(edit self, name: Str, steps: [Step]) -> TaskId {
   from steps
+
+  claim result == old @processes.size and @is_unfinished(result)
 
   id = u32(@processes.size)
   @processes.push(Process { steps, ready_since: @scheduler.now, report: TaskReport { name } })
@@ -101,7 +123,12 @@ fn Machine.add_process(edit self, name: Str, steps: [Step]) -> TaskId {
 }
 
 fn Machine.ring_alarms(edit self, scripts: [Script]) {
+  claim if (old self).is_valid() { @has_no_alarm_due() }
+
   while @alarms.peek()?.at == @scheduler.now and @alarms.pop(rings_before) is some(alarm) {
+    invariant @until == old @until and @scheduler.now == old @scheduler.now
+    invariant if (old self).is_valid() { @is_valid() }
+
     edit process = @processes[alarm.task]
     process.ready_since = alarm.at
     process.has_just_woken = @scheduler.wake(alarm.task)
@@ -124,6 +151,8 @@ fn Machine.end_wait(edit self, id: TaskId) {
 }
 
 fn Machine.take_step(edit self, id: TaskId) fails EndlessLoop {
+  proved require @scheduler.current() == id
+
   now = @scheduler.now
   edit process = @processes[id]
   steps = process.steps
@@ -160,6 +189,13 @@ fn Machine.take_step(edit self, id: TaskId) fails EndlessLoop {
 
 // Jumps to the next time that anything can change: an alarm, or the end of a step or a slice.
 fn Machine.pass_time(edit self) {
+  proved require @is_valid() and @has_no_alarm_due() and @scheduler.now < @until
+  proved require if @scheduler.current() is some(id) {
+    @processes.get(id) is some(process) and process.work_left > 0
+  }
+
+  claim @is_valid() and @scheduler.now > old @scheduler.now
+
   start = @scheduler.now
   task = @scheduler.current()
   var most = @until - start
@@ -184,8 +220,19 @@ fn Machine.pass_time(edit self) {
 
 // Adds the waits that were still going on when the run ended.
 fn Machine.into_report(take self) -> Report {
+  spec processes = old @processes
+
+  claim result.timeline == old @timeline and result.tasks.size == processes.size
+  claim every id, task in result.tasks {
+    task.ran == processes[id].report.ran and task.exited_at == processes[id].report.exited_at
+  }
+
   var tasks = List<TaskReport>()
   for id, process in take @processes {
+    invariant tasks.size == id and every at, task in tasks {
+      task.ran == processes[at].report.ran and task.exited_at == processes[at].report.exited_at
+    }
+
     var report = take process.report
     if @scheduler.array_of(u32(id)) is not none {
       waited = @scheduler.now - process.ready_since
@@ -197,4 +244,56 @@ fn Machine.into_report(take self) -> Report {
   }
 
   Report { timeline: @timeline, tasks }
+}
+
+// The claims above are written in these terms, which are never compiled.
+
+// Whether the spans start at 0, and have no gap or overlap. None is empty, or could be joined to
+// the next.
+pub spec fn is_seamless(timeline: [Span]) -> Bool {
+  every at, span in timeline {
+    span.start < span.end
+      and if at == 0 {
+        span.start == 0
+      } else {
+        span.start == timeline[at - 1].end and span.task != timeline[at - 1].task
+      }
+  }
+}
+
+pub spec fn end_of(timeline: [Span]) -> Int { timeline.last()?.end else 0 }
+
+// How many ticks a timeline gives to a task.
+pub spec fn ticks_of(id: Int, timeline: [Span]) -> Int {
+  timeline.sum(span => if span.task is some(task) and task == id {
+    span.end - span.start
+  } else {
+    0
+  })
+}
+
+spec fn Machine.is_valid(self) -> Bool {
+  @scheduler.is_valid()
+    and is_seamless(@timeline)
+    and end_of(@timeline) == @scheduler.now
+    and @scheduler.now <= @until
+    and (every id: Size {
+      ticks_of(id, @timeline) == (@processes.get(id)?.report.ran else 0)
+    })
+    and is_heap(@alarms.items(), rings_before)
+    and (every alarm in @alarms.items() { alarm.at >= @scheduler.now })
+    and @unfinished == @processes.count(process => process.report.exited_at is none)
+    and every id: TaskId {
+      places = @alarms.items().count(alarm => alarm.task == id)
+        + if @scheduler.is_runnable(id) { 1 } else { 0 }
+      places <= if @is_unfinished(id) { 1 } else { 0 }
+    }
+}
+
+spec fn Machine.is_unfinished(self, id: TaskId) -> Bool {
+  @processes.get(id) is some(process) and process.report.exited_at is none
+}
+
+spec fn Machine.has_no_alarm_due(self) -> Bool {
+  every alarm in @alarms.items() { alarm.at > @scheduler.now }
 }
