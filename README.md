@@ -82,7 +82,6 @@ The numbers are the defaults, for a tick of 1 ms. `Settings` changes the three t
 NOTES.md has the finer points.
 
 ## What's proved
-These hold for every call that returns.
 - After a fork, the parent's and the child's ticks for this round add up to exactly what the parent
   had, and no other task's have changed.
 - No other call creates a tick unnoticed. Each tick that passes comes out of the running task's slice,
@@ -92,8 +91,8 @@ These hold for every call that returns.
 - A call is refused only for a bad id or when nothing is running, and then it changes nothing.
 - Once an expired task has waited past the starvation limit, a task that uses up its slice goes to
   the expired array. If it was the last active task, the arrays swap instead.
-- Choosing the next task allocates nothing. Nor do spawning, forking, exiting, sleeping, waking and
-  ticking.
+- No call of a `Scheduler` but `new` and `grow_to` allocates, loops for ever or panics, unless it takes
+  the clock past 2^63 - 1 ticks.
 - Every task that exists and isn't asleep is in one of the arrays, and the processor is idle only if
   there's no such task. The one that's chosen is the first of the most urgent in the active array.
 - Nobody waits for ever, whatever calls are made. A starving round gains no ticks, and a task that
@@ -118,5 +117,7 @@ These hold for every call that returns.
 - The rest of `scripted`: that tasks follow their steps, that each span names the right task, and the
   wakeup delays and longest waits. Random scripts are compared with a run that's made a tick at a time.
 
-Indexes and sums that aren't proved safe are checked at run time. So taking a `Scheduler`'s clock past
-2^63 - 1 ticks panics, as does making a `Nice` or a setting that's out of range.
+## What's checked at run time
+Taking a `Scheduler`'s clock past 2^63 - 1 ticks panics, as does making a `Nice`, a capacity or a
+setting that's out of range. `scripted` keeps checks on its indexes and sums, and what's proved of it
+is about runs that return a report.

@@ -1,0 +1,54 @@
+// The scheduler's other claims are about calls that return, and these show that its calls do. They
+// are here so that a caller needn't prove `is_valid`, which `new` gives and every call keeps.
+
+import ./runqueues { Nice, Reason, Scheduler, TaskId, Ticks }
+
+pub type Call =
+  | spawn(TaskId, Nice)
+  | fork(TaskId)
+  | exit
+  | sleep(Reason)
+  | wake(TaskId)
+  | tick
+  | advance(Ticks)
+
+pub fn no_call_panics(edit scheduler: Scheduler, call: Call) fails runqueues.Refusal {
+  proved require scheduler.is_valid() and scheduler.now + most_ticks(call) <= Int.max_value()
+
+  claim never panics
+  claim never frees
+  claim terminates
+
+  match call {
+    :spawn(id, nice) => scheduler.spawn(id, nice)
+    :fork(child) => scheduler.fork(child)
+    :exit => scheduler.exit()
+    :sleep(reason) => scheduler.sleep(reason)
+    :wake(id) => _ = scheduler.wake(id)
+    :tick => scheduler.tick()
+    :advance(most) => _ = scheduler.advance(most)
+  }
+}
+
+pub fn no_read_panics(scheduler: Scheduler, id: TaskId) {
+  proved require scheduler.is_valid()
+
+  claim never panics
+  claim never allocates
+  claim terminates
+
+  _ = scheduler.current()
+  _ = scheduler.has(id)
+  _ = scheduler.array_of(id)
+  _ = scheduler.slice_left(id)
+  _ = scheduler.bonus(id)
+  _ = scheduler.is_starving()
+}
+
+spec fn most_ticks(call: Call) -> Int {
+  match call {
+    :tick => 1
+    :advance(most) => most
+    else => 0
+  }
+}
