@@ -61,6 +61,12 @@ test "a bad id is refused, and so is an exit with nothing running" {
   expect scheduler.exit() fails :nothing_running
 }
 
+test "a refusal says what was wrong" {
+  expect Refusal.id_out_of_range(8).text() == "task 8 is beyond the scheduler's capacity"
+  expect Refusal.id_in_use(3).text() == "task 3 already exists"
+  expect Refusal.nothing_running.text() == "no task is running"
+}
+
 test "growing keeps the tasks, and never lowers the capacity" {
   var scheduler = with_tasks([0, 0])
   scheduler.grow_to(9)
@@ -180,6 +186,14 @@ test "the longest wait really is about three starvation limits" {
   scheduler.spawn(3, -20)
   while scheduler.current() != 1 { scheduler.tick() }
   expect scheduler.now - expired_at == 303
+}
+
+test "by default, a round starves once an expired task has waited more than 1000 ticks" {
+  var scheduler = with_tasks([-20, -20, -20, -20, -20, -20, -20])
+  _ = scheduler.run_slices(6)
+  expect scheduler.now == 200 + 1000 and not scheduler.is_starving()
+  scheduler.tick()
+  expect scheduler.is_starving()
 }
 
 test "idle time starves nobody" { expect not with_rested_task(brisk).is_starving() }

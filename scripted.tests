@@ -68,6 +68,40 @@ test "a loop that takes no time is refused" {
   expect run([spinner], until: 10) fails EndlessLoop { name: "spinner" }
 }
 
+test "a loop is allowed if it takes a tick, running or asleep" {
+  step = each(Step.run(1), :sleep(1, :event), :sleep(1, :disk))
+  report = run([Script { name: "a", steps: [step, :repeat] }], until: 10)
+  expect outline(report) == if step is :run(_) { "a:10" } else { "idle:10" }
+  expect report.tasks[0].wakeup_delays.size == if step is :run(_) { 0 } else { 10 }
+}
+
+test "a refusal names the task that loops, even if it's a child" {
+  parent = Script { name: "parent", steps: [:run(1), :fork("child", [:repeat])] }
+  expect run([parent], until: 10) fails EndlessLoop { name: "child" }
+  expect EndlessLoop { name: "child" }.text()
+    == "child repeats without running or sleeping for a tick"
+}
+
+// The random scripts' runs are a few hundred ticks long, so their delays are all short.
+test "every wakeup of a long run is reported, with the delay that the timeline shows" {
+  reader = Script { name: "reader", nice: 19, steps: [:sleep(50, :disk), :run(1), :repeat] }
+  hogs = List.filled_by(40, number => hog("hog {number}", nice: -20))
+  until = 2_000_000
+  report = run([reader] + hogs, until)
+
+  // The reader first has the processor after one slice of each hog. It then sleeps as each of its
+  // spans ends, except that it waits for its next turn if its slice of 5 ticks ends there too.
+  var delays = List<Int>(), slept_at = 40 * 200
+  for number, span in report.timeline.filter(span => span.task == 0) {
+    delays.push(span.start - slept_at - 50)
+    slept_at = span.end + if number % 5 == 4 { 40 * 200 } else { 0 }
+  }
+
+  // That's five wakeups in every six rounds, each with a wait of most of a round.
+  expect delays.size == 207 and delays.all(delay => delay == 40 * 200 - 50)
+  expect report.tasks[0].wakeup_delays == delays
+}
+
 test "the longest times don't overflow" {
   longest = Int.max_value()
   sleeper = Script { name: "a", steps: [:run(1), :sleep(longest, :event)] }
