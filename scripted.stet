@@ -229,10 +229,6 @@ fn Machine.into_report(take self) -> Report {
 
   var tasks = List<TaskReport>()
   for id, process in take @processes {
-    invariant tasks.size == id and every at, task in tasks {
-      task.ran == processes[at].report.ran and task.exited_at == processes[at].report.exited_at
-    }
-
     var report = take process.report
     if @scheduler.array_of(u32(id)) is not none {
       waited = @scheduler.now - process.ready_since

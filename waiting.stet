@@ -18,12 +18,8 @@ pub proof fn nobody_waits_for_ever(history: [Scheduler], id: TaskId, most_tasks:
   claim history[history.size - 1].now - history[0].now
     <= 3 * history[0].settings.starvation_limit + 4 * history[0].settings.base_slice * most_tasks
 
-  most_ticks = 2 * history[0].settings.base_slice * most_tasks
   deadline_holds(history, id, most_tasks, history.size - 1)
   round_has_few_ticks(history[0], most_tasks)
-  round_has_few_ticks(history[history.size - 1], most_tasks)
-  prove history[0].turn_deadline(id, most_ticks) - history[0].now
-    <= 3 * history[0].settings.starvation_limit + 2 * most_ticks
 }
 
 pub proof fn a_starving_round_gains_no_ticks(before: Scheduler, after: Scheduler) {
@@ -39,9 +35,6 @@ pub proof fn a_starving_round_gains_no_ticks(before: Scheduler, after: Scheduler
     } by {
       ticks_add_up(before, after, running, child, 1 << 32)
     }
-
-    prove after.has_shared_ticks(running, running, before)
-      or any child: TaskId { after.has_shared_ticks(running, child, before) }
   }
 }
 
