@@ -46,7 +46,9 @@ pub fn run(scripts: [Script], until: Ticks, settings: Settings = Settings {}) ->
   }
 
   claim if succeeds {
-    every id, task in result.tasks { task.ran == ticks_of(id, result.timeline) }
+    result.tasks.size >= scripts.size and every id: Size {
+      ticks_of(id, result.timeline) == (result.tasks.get(id)?.ran else 0)
+    }
   }
 
   claim if succeeds {
@@ -63,6 +65,7 @@ pub fn run(scripts: [Script], until: Ticks, settings: Settings = Settings {}) ->
 
   while machine.unfinished > 0 {
     invariant machine.is_valid() and machine.until == until
+    invariant machine.processes.size >= scripts.size
 
     machine.ring_alarms(scripts)
     if machine.scheduler.current() is some(id) {
@@ -105,7 +108,9 @@ type Machine {
   alarms: Heap<Alarm> = Heap(),
   timeline: List<Span> = [],
 }
-  claim every method { @until == old @until }
+  claim every method {
+    @until == old @until and @processes.size >= old @processes.size
+  }
   claim every method except [pass_time] {
     @scheduler.now == old @scheduler.now and if (old self).is_valid() { @is_valid() }
   }
@@ -113,7 +118,7 @@ type Machine {
 fn Machine.add_process(edit self, name: Str, steps: [Step]) -> TaskId {
   from steps
 
-  claim result == old @processes.size and @is_unfinished(result)
+  claim result == old @processes.size and @processes.size == result + 1 and @is_unfinished(result)
 
   id = u32(@processes.size)
   @processes.push(Process { steps, ready_since: @scheduler.now, report: TaskReport { name } })
