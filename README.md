@@ -82,42 +82,46 @@ The numbers are the defaults, for a tick of 1 ms. `Settings` changes the three t
 NOTES.md has the finer points.
 
 ## What's proved
-- After a fork, the parent's and the child's ticks for this round add up to exactly what the parent
-  had, and no other task's have changed.
-- No other call creates a tick unnoticed. Each tick that passes comes out of the running task's slice,
-  and a sleep and a wakeup leave a slice as it was. A task gets a new slice only when it's spawned or
-  has used up its last, or for the next round if a fork left it nothing. No call changes the slice of
-  a task that it isn't about, except that a swap gives each expired task one full slice.
-- A call is refused only for a bad id or when nothing is running, and then it changes nothing.
-- Once an expired task has waited past the starvation limit, a task that uses up its slice goes to
-  the expired array. If it was the last active task, the arrays swap instead.
-- No call of a `Scheduler` but `new` and `grow_to` allocates, loops for ever or panics, unless it takes
-  the clock past 2^63 - 1 ticks.
-- Every task that exists and isn't asleep is in one of the arrays, and the processor is idle only if
-  there's no such task. The one that's chosen is the first of the most urgent in the active array.
-- Nobody waits for ever, whatever calls are made. A starving round gains no ticks, and a task that
-  could run gets a tick, unless it sleeps or exits first, within three times the starvation limit plus
-  four base slices for each task. That counts the most tasks, asleep or not, that exist at once.
-- A task that starts, wakes or gets a new slice is queued at the priority that it has earned, behind
-  its equals, and keeps that place. A new or woken task preempts only a less urgent one, and a child
-  never preempts its parent.
-- An interactive task gets its next slice in the active array, unless the round is starving.
-- A wakeup credits a task for its own sleep's length and reason, and each tick that it runs costs it
-  one. A sleep never lowers a bonus, and a disk wait never makes a task interactive. A disk wait earns
-  less than another sleep of the same length, unless neither earns anything.
-- A scripted run's timeline has every tick once, from 0 until the time given or until all its tasks
-  have exited. Each task's `ran` is the total of its spans.
+Of a `Scheduler`, after any series of calls:
+- **A fork creates no tick.** The parent's and the child's ticks for this round add up to exactly what
+  the parent had, and no other task's have changed.
+- **Running spends the slice, and sleeping keeps it.** Each tick that a task runs comes out of its
+  slice, and a sleep and a wakeup leave the slice as it was. A task gets a full slice only when it's
+  spawned, when it has used up its last one, or for the next round if a fork left it nothing. No call
+  changes any other task's slice.
+- **The starvation limit holds.** Once an expired task has waited past it, a task that uses up its
+  slice goes to the expired array. If it was the last active task, the arrays swap instead. In a round
+  that isn't starving, an interactive task gets its next slice in the active array.
+- **Nobody is lost.** Every task that exists and isn't asleep is in one of the arrays, and the
+  processor is idle only if there's no such task.
+- **Nobody waits for ever.** A starving round gains no ticks. A task that could run gets a tick, or
+  sleeps or exits, within three times the starvation limit plus four base slices for each task. That
+  counts the most tasks, asleep or not, that exist at once. waiting.stet has the proof.
+- **The most urgent active task runs, and equals take turns.** A task that starts, wakes or gets a new
+  slice is queued behind its equals, at the priority that the formula gives it then, and keeps that
+  place. A new or woken task preempts only a less urgent one, and a child never preempts its parent.
+- **A task is credited for its own sleep,** by its length and reason, and debited for the ticks that
+  it runs. A sleep never lowers a bonus, and a disk wait never makes a task interactive. A disk wait
+  earns less than another sleep of the same length, unless neither earns anything.
+- **A call is refused only for a bad id, or when nothing is running,** and then it changes nothing.
+- **No call but `new` and `grow_to` allocates, loops for ever or panics,** unless it takes the clock
+  past 2^63 - 1 ticks.
+
+Of a scripted run that returns a report:
+- **The timeline has every tick once,** from 0 until the time given, or until all the tasks have
+  exited. Each task's `ran` is the total of its spans.
 
 ## What's only tested
 - That no call walks the task list. None but `new` and `grow_to` has a loop. Two tests make millions
   of calls, on a million runnable tasks and on a million sleeping ones, which a walk couldn't finish
   in time. test/slowest_call.stet times single calls, swaps included, to catch a walk that's rare.
-- The formulas' exact numbers: the slice and the priority that a nice value gives, and how much a
-  sleep earns. Random calls are compared with a plain scheduler.
-- The rest of `scripted`: that tasks follow their steps, that each span names the right task, and the
-  wakeup delays and longest waits. Random scripts are compared with a run that's made a tick at a time.
+- The formulas' exact numbers: the slice for a nice value, what a sleep earns, and the bonus and the
+  priority that come of it. The proofs use the same formulas as the code. Also that a round doesn't
+  start to starve too early. Random calls are compared with a plain scheduler.
+- The rest of `scripted`: that tasks follow their steps, that each span names the task that was
+  chosen, the wakeup delays and longest waits, and that a run ends and is refused only for an endless
+  loop. Random scripts are compared with a run that's made a tick at a time.
 
 ## What's checked at run time
 Taking a `Scheduler`'s clock past 2^63 - 1 ticks panics, as does making a `Nice`, a capacity or a
-setting that's out of range. `scripted` keeps checks on its indexes and sums, and what's proved of it
-is about runs that return a report.
+setting that's out of range. In `scripted`, indexes and sums that aren't proved safe are checked too.
