@@ -198,6 +198,13 @@ test "by default, a round starves once an expired task has waited more than 1000
 
 test "idle time starves nobody" { expect not with_rested_task(brisk).is_starving() }
 
+test "a task that runs alone starves nobody, so a more urgent one still preempts it" {
+  var scheduler = with_tasks([0], Settings { starvation_limit: 50 })
+  _ = scheduler.advance(60)
+  scheduler.spawn(1, -20)
+  expect scheduler.current() == 1 and not scheduler.is_starving()
+}
+
 test "a fork divides what's left of the slice" {
   left = each(1..=100)
   var scheduler = with_tasks([0])

@@ -42,6 +42,15 @@ test "typing is answered at once while computations run" {
   expect report.tasks[0].longest_wait == 0
 }
 
+test "typing isn't held up after a busy second in which nobody waited" {
+  // The editor's slice ends in the middle of this keystroke, 12 ticks after the hogs have started.
+  editor = Script { name: "editor", steps: [:run(98), :sleep(2902, :event), :run(3)] }
+  jobs = List.filled_by(99, at => Script { name: "job", start: 2000 + 10 * at, steps: [:run(10)] })
+  hogs = List.filled(5, Script { ..hog("hog"), start: 2990 })
+  report = run([editor] + jobs + hogs, until: 4000)
+  expect report.tasks[0].longest_wait == 0 and report.tasks[0].exited_at == 3003
+}
+
 test "the same sleeps wait longer if they're for the disk" {
   reason = each(Reason.all)
   sleeper = Script { name: "sleeper", steps: [:sleep(900, reason), :run(1)] }
