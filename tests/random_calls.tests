@@ -121,3 +121,22 @@ test "a task that could run does so by the end of the next round" (seed: u32) {
     }
   }
 }
+
+test "a round begins to starve only when a task has waited past the limit" (seed: u32) {
+  var rng = random.new(seed)
+  settings = random_settings(edit rng)
+  var scheduler = Scheduler.new(capacity, settings), waited = [0; capacity]
+  for _ in 0..calls_in_a_run {
+    before = copy scheduler
+    make(random_call(edit rng, scheduler), edit scheduler)
+    passed = scheduler.now - before.now
+    for id in 0..capacity {
+      has_run = before.current() == u32(id) and passed > 0
+      waited[id] = if has_run or before.array_of(u32(id)) is none { 0 } else { waited[id] + passed }
+    }
+
+    if scheduler.is_starving() and not before.is_starving() {
+      expect waited.any(ticks => ticks > settings.starvation_limit)
+    }
+  }
+}
