@@ -5,8 +5,8 @@
   in the expired array for the next round, however interactive it is.
 - **Can a task starve without having expired?** Yes: while nobody expires, interactive tasks could
   keep a low priority waiting in the active array for ever, and so could a stream of new tasks. The
-  spec's limit covers neither. So a round in which nobody has expired within the limit counts as
-  starving too, and a task that's spawned in a starving round starts in the expired array.
+  spec's limit covers neither. So a wait past the limit in the active array can make a round
+  starve too, and a task that's spawned in a starving round starts in the expired array.
 - **Does the starvation limit grow with the load,** as Linux's did? The spec has one limit, so it's
   a fixed setting. If a round of computations takes longer than that, an interactive task that uses
   up its slice late in the round waits for the round to end.
@@ -14,7 +14,7 @@
 ## Rules that must always hold
 1. Forking divides the parent's remaining slice without creating a single tick.
 2. Once an expired task has waited past the starvation limit, no task that uses up its slice rejoins
-   the active array.
+   the active array. Until some task has waited past it, an interactive task stays active.
 3. Choosing the next task never walks the task list.
 4. The task that runs is the most urgent one in the active array, and equals take turns. The
    processor is never idle while a task could run.
@@ -25,6 +25,9 @@
 ## Other rules that a user would notice
 - A task's priority is worked out when it's queued: at its start, its wakeup or the end of its slice.
 - Only a strictly more urgent task preempts. The preempted one resumes ahead of its equals.
+- One wait is timed against the starvation limit: the first expired task's, or until there is one,
+  that of the last active task in line. When that task has a turn, the timing starts again from 0
+  with whoever is last then. A round that starves does so until it ends.
 - A sleeping task keeps the rest of its slice, and always wakes into the active array, even in a
   starving round.
 - A child inherits its parent's nice value and bonus, and the parent keeps the processor.

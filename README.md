@@ -76,7 +76,8 @@ The numbers are the defaults, for a tick of 1 ms. `Settings` changes the three t
 - **The bonus** starts at 0. It rises by one for each 100 ticks of sleep (`ticks_per_bonus`), and
   falls by one for each 100 of running. A disk wait counts half, and can't raise it above 1.
 - **An interactive task,** one with a bonus of 2 or more, gets its next slice in the active array,
-  until an expired task has waited more than 1000 ticks (`starvation_limit`).
+  until the round starves. That happens when an expired task has waited more than 1000 ticks
+  (`starvation_limit`). If none has expired, such a wait at the back of the active array counts too.
 - **A fork** gives the child half of what's left of the parent's slice, rounded down.
 
 NOTES.md has the finer points.
@@ -90,8 +91,9 @@ Of a `Scheduler`, after any series of calls:
   spawned, when it has used up its last one, or for the next round if a fork left it nothing. No call
   changes any other task's slice.
 - **The starvation limit holds.** Once an expired task has waited past it, a task that uses up its
-  slice goes to the expired array. If it was the last active task, the arrays swap instead. In a round
-  that isn't starving, an interactive task gets its next slice in the active array.
+  slice goes to the expired array. If it was the last active task, the arrays swap instead.
+- **A round doesn't starve early.** Until some task has waited past the limit without a tick, an
+  interactive task gets its next slice in the active array, and a new task starts there.
 - **Nobody is lost.** Every task that exists and isn't asleep is in one of the arrays, and the
   processor is idle only if there's no such task.
 - **Nobody waits for ever.** A starving round gains no ticks. A task that could run gets a tick, or
@@ -116,8 +118,9 @@ Of a scripted run that returns a report:
   of calls, on a million runnable tasks and on a million sleeping ones, which a walk couldn't finish
   in time. test/slowest_call.stet times single calls, swaps included, to catch a walk that's rare.
 - The formulas' exact numbers: the slice for a nice value, what a sleep earns, and the bonus and the
-  priority that come of it. The proofs use the same formulas as the code. Also that a round doesn't
-  start to starve too early. Random calls are compared with a plain scheduler.
+  priority that come of it. The proofs use the same formulas as the code. Also the exact tick at
+  which a wait in the active array makes a round starve. Random calls are compared with a plain
+  scheduler.
 - The rest of `scripted`: that tasks follow their steps, that each span names the task that was
   chosen, the wakeup delays and longest waits, and that a run ends and is refused only for an endless
   loop. Random scripts are compared with a run that's made a tick at a time.

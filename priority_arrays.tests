@@ -48,6 +48,7 @@ test "the arrays agree with a list that's searched from the start" (steps: List<
 
     active = model.filter(entry => entry.array is :active)
     expect arrays.first() == active.min_by(entry => entry.priority)?.task
+    expect arrays.last() == active.sorted_by(entry => entry.priority).last()?.task
     expect arrays.is_empty(:expired) == (active.size == model.size)
     for task in 0..=8 {
       expect arrays.array_of(u32(task)) == model.first_where(entry => entry.task == task)?.array

@@ -47,14 +47,18 @@ type Task {
   ready_since: ProofOnly<Ticks> = proof_only(0),
 }
 
+// A task that hasn't had the processor since the given time.
+type Wait { task: TaskId, since: Ticks }
+
 // The running task stays at the front of its queue. So a more urgent task preempts it just by
 // being queued, and it then resumes ahead of its equals.
 pub type Scheduler {
   pub readonly settings: Settings,
   pub readonly now: Ticks = 0,
-  // When this round's first task expired. If none did so within the starvation limit, it's when
-  // the round began, since tasks at the back of the active array can starve too.
-  waiting_since: Ticks = 0,
+  // The wait of this round's first expired task. Until there is one, it's that of a task at the
+  // back of the active array, which can starve too. Once it's past the limit, it's kept until the
+  // round ends.
+  timed_wait: Wait? = none,
   tasks: List<Task> = [],
   arrays: PriorityArrays,
 }
@@ -123,9 +127,11 @@ pub fn Scheduler.has(self, id: TaskId) -> Bool {
   id < @tasks.size and @tasks[id].state is not :unused
 }
 
-// Whether tasks have waited past the starvation limit. If so, the active array gets no new slices
-// for the rest of the round, so the round has to end.
-pub fn Scheduler.is_starving(self) -> Bool { @now - @waiting_since > @settings.starvation_limit }
+// Whether a task has been found to wait past the starvation limit in this round. If so, the active
+// array gets no new slices for the rest of the round, so the round has to end.
+pub fn Scheduler.is_starving(self) -> Bool {
+  @timed_wait is some(wait) and @now - wait.since > @settings.starvation_limit
+}
 
 // Adds a task, with a full slice and a bonus of 0. In a starving round, it waits for the next one.
 pub fn Scheduler.spawn(edit self, id: TaskId, nice: Nice = 0) fails Refusal {
@@ -198,6 +204,7 @@ pub fn Scheduler.exit(edit self) fails Refusal {
   }
 
   id = @current() else fail :nothing_running
+  @stop_timing(id)
   @tasks[id].state = :unused
   @arrays.remove_first()
   @swap_if_spent()
@@ -221,6 +228,7 @@ pub fn Scheduler.sleep(edit self, reason: Reason) fails Refusal {
   }
 
   id = @current() else fail :nothing_running
+  @stop_timing(id)
   @tasks[id].state = :asleep(reason)
   @tasks[id].slept_at = @now
   @arrays.remove_first()
@@ -293,21 +301,29 @@ pub fn Scheduler.advance(edit self, most: Ticks) -> Ticks {
 
   id = @current() else {
     @now += most
-    @waiting_since = @now
     return most
   }
 
+  if most == 0 { return 0 }
+  @time_a_waiting_task(running: id)
   edit task = @tasks[id]
   ran = min(most, task.slice)
   task.slice -= ran
   task.credit = policy.credit_after_running(task.credit, ran)
   @now += ran
-  task.ready_since = proof_only(if ran > 0 { @now } else { task.ready_since })
+  task.ready_since = proof_only(@now)
   if task.slice == 0 {
     @arrays.remove_first()
     @give_new_slice(id, may_stay_active: @settings.is_interactive(task.credit))
     prove @arrays.only_moved(id, before.arrays)
     prove if @array_of(id) == :expired { @arrays.is_empty(:active) == before.is_last_active(id) }
+    prove if before.is_valid() { @is_timing_a_real_wait() }
+    prove if before.is_valid() and @is_starving() { before.starves_someone_by(@now) }
+    prove if before.is_valid() {
+      (@array_of(id) == :active)
+        == (@settings.is_interactive(@task(id).credit) and not @is_starving())
+    }
+
     @swap_if_spent()
   }
 
@@ -326,7 +342,7 @@ fn Scheduler.give_new_slice(edit self, id: TaskId, may_stay_active: Bool) {
   } else if may_stay_active {
     @enqueue(id, :active)
   } else {
-    if @arrays.is_empty(:expired) { @waiting_since = @now }
+    if @arrays.is_empty(:expired) { @start_timing(id) }
     @enqueue(id, :expired)
   }
 }
@@ -339,15 +355,41 @@ fn Scheduler.enqueue(edit self, id: TaskId, array: Array) {
 fn Scheduler.swap_if_spent(edit self) {
   if @arrays.is_empty(:active) {
     @arrays.swap()
-    @waiting_since = @now
+    @timed_wait = none
   }
+}
+
+// Sees that a wait is being timed, unless the running task is alone. The last in line has its turn
+// after all the others, so its wait stands for theirs.
+fn Scheduler.time_a_waiting_task(edit self, running: TaskId) {
+  spec before = old self
+
+  claim identical(self, Scheduler { ..before, timed_wait: @timed_wait })
+  claim if before.is_valid() and before.current() == running {
+    @is_valid()
+      and @is_starving() == before.is_starving()
+      and (@is_starving() or @timed_wait?.task != running)
+      and (@timed_wait is not none or @is_last_active(running))
+      and (@arrays.is_empty(:expired) or @timed_wait == before.timed_wait)
+  }
+
+  @stop_timing(running)
+  if @timed_wait is none and @arrays.last() is some(last) and last != running {
+    @start_timing(last)
+  }
+}
+
+fn Scheduler.start_timing(edit self, id: TaskId) { @timed_wait = Wait { task: id, since: @now } }
+
+// Notes that a task is having its turn.
+fn Scheduler.stop_timing(edit self, id: TaskId) {
+  if @timed_wait?.task == id and not @is_starving() { @timed_wait = none }
 }
 
 // The claims above are written in these terms, which are never compiled.
 
 pub spec fn Scheduler.is_valid(self) -> Bool {
   @tasks.size == @arrays.capacity()
-    and @waiting_since <= @now
     and (every id: TaskId { @is_runnable(id) == (@array_of(id) is not none) })
     and (every id: TaskId {
       if @has(id) { 0 < @task(id).slice <= @full_slice(id) }
@@ -359,10 +401,23 @@ pub spec fn Scheduler.is_valid(self) -> Bool {
       if @is_runnable(id) { @arrays.ticket(id).priority <= @earned_priority(id) }
     })
     and (every id: TaskId { @task(id).slept_at <= @now })
+    and (every id: TaskId { @task(id).ready_since <= @now })
+    and @is_timing_a_real_wait()
+    and if @arrays.is_empty(:active) { @arrays.is_empty(:expired) and @timed_wait is none }
+}
+
+// The timed wait is as long as any expired task's, and no longer than its own task's.
+spec fn Scheduler.is_timing_a_real_wait(self) -> Bool {
+  wait = @timed_wait else return @arrays.is_empty(:expired)
+  wait.since <= @now
     and (every id: TaskId {
-      if @expired_at(id) is some(since) { @waiting_since <= since }
+      if @expired_at(id) is some(since) { wait.since <= since }
     })
-    and if @arrays.is_empty(:active) { @arrays.is_empty(:expired) and @waiting_since == @now }
+    and if not @is_starving() {
+      @ready_since(wait.task) is some(since)
+        and since <= wait.since
+        and (@arrays.is_empty(:expired) or @array_of(wait.task) == :expired)
+    }
 }
 
 // Whether a task exists and isn't asleep.
@@ -428,7 +483,13 @@ pub spec fn Scheduler.has_charged_the_time(self, before: Scheduler) -> Bool {
       and @has_changed_only(id, before, ends_round: false)
   }
 
-  is_starving = @now - before.waiting_since > @settings.starvation_limit
+  // A swap ends the starving, so the last active task goes by the wait from before it.
+  is_starving = if before.is_last_active(id) {
+    before.timed_wait is some(wait) and @now - wait.since > @settings.starvation_limit
+  } else {
+    @is_starving()
+  }
+
   stays_active = @settings.is_interactive(@task(id).credit) and not is_starving
   ends_round = not stays_active and before.is_last_active(id)
   @has_changed_only(id, before, ends_round)

@@ -158,6 +158,34 @@ test "an interactive task can't starve one that's still in the active array" {
   expect not scheduler.is_starving()
 }
 
+test "a task that arrives behind the timed one is timed from that one's turn" {
+  var scheduler = with_rested_task(brisk)
+  scheduler.spawn(1, 10)
+  expect scheduler.wake(0)
+  _ = scheduler.run_slices(1)
+  scheduler.spawn(2, 19)
+  _ = scheduler.run_slices(1)
+
+  // Task 1 has a tick, 10 after task 2 arrived, and then task 0 runs until 30 more have passed.
+  scheduler.nap(1, :event)
+  expect scheduler.advance(10) == 10 and scheduler.run_slices(1) == [(0, 10)]
+  expect scheduler.advance(9) == 9 and not scheduler.is_starving()
+  scheduler.tick()
+  expect scheduler.is_starving() and scheduler.current() == 1
+}
+
+test "being chosen and then preempted at once doesn't end a task's wait" {
+  var scheduler = with_rested_task(brisk)
+  scheduler.spawn(1, 19)
+  for _ in 0..31 {
+    expect scheduler.current() == 1 and scheduler.advance(0) == 0 and scheduler.wake(0)
+    scheduler.tick()
+    scheduler.sleep(:event)
+  }
+
+  expect scheduler.is_starving()
+}
+
 test "a stream of new tasks can't starve an old one" {
   var scheduler = with_tasks([19], brisk)
   for _ in 0..31 {

@@ -1,8 +1,9 @@
 // Proves that a task that could run does so within a fixed time, whatever calls are made. Nothing
 // here is compiled.
 //
-// A round is starving within two starvation limits of its start. From then on it gains no ticks, so
-// it ends when the slices in it are spent. A task runs in this round, or else in the next.
+// While a task waits, the round is starving within three starvation limits: within two if the task
+// began the round, and one if it has expired. From then on the round gains no ticks, so it ends
+// when the slices in it are spent. A task runs in this round, or else in the next.
 
 part of runqueues
 
@@ -54,8 +55,8 @@ pub spec fn Scheduler.follows(self, before: Scheduler) -> Bool {
 // A round ends only when no active task is waiting for its turn, and then the expired ones are
 // active.
 spec fn Scheduler.has_begun_a_round(self, before: Scheduler) -> Bool {
-  running = before.current() else return @waiting_since == @now
-  @waiting_since == @now
+  running = before.current() else return @timed_wait is none
+  @timed_wait is none
     and before.is_last_active(running)
     and @has_served(running, before)
     and @now - before.now <= before.slice_left(running)
@@ -64,19 +65,29 @@ spec fn Scheduler.has_begun_a_round(self, before: Scheduler) -> Bool {
     }
 }
 
-// The time until the round starves starts again at most once, when its first task expires.
+// No call puts off the time when the round starves for a task that's still waiting.
 spec fn Scheduler.has_continued_the_round(self, before: Scheduler) -> Bool {
   running = before.current() else return false
-  is_first_expiry = before.arrays.is_empty(:expired)
-    and not @arrays.is_empty(:expired)
-    and @now - before.waiting_since <= @settings.starvation_limit
-  (@waiting_since == before.waiting_since or (is_first_expiry and @waiting_since == @now))
-    and (every id: TaskId {
-      if before.is_runnable(id) and not @has_served(id, before) {
-        @array_of(id) == before.array_of(id)
-      }
-    })
-    and if @is_starving() { @has_gained_no_ticks(running, before) }
+  (every id: TaskId {
+    if before.is_runnable(id) and not @has_served(id, before) {
+      @array_of(id) == before.array_of(id)
+        and (@is_starving() or @starves_by(id) <= before.starves_by(id))
+    }
+  })
+    and if @is_starving() {
+      @has_gained_no_ticks(running, before)
+    } else {
+      not before.is_starving()
+    }
+}
+
+// The latest that the round can go without starving, while a task waits. The timing can start again
+// when the timed task has a turn ahead of this one, and once more when the first task expires.
+spec fn Scheduler.starves_by(self, id: TaskId) -> Int {
+  limit = @settings.starvation_limit
+  wait = @timed_wait else return @now + 2 * limit
+  if not @arrays.is_empty(:expired) { return wait.since + limit }
+  wait.since + if @arrays.is_ahead(wait.task, id) { 3 * limit } else { 2 * limit }
 }
 
 spec fn Scheduler.has_gained_no_ticks(self, running: TaskId, before: Scheduler) -> Bool {
@@ -114,27 +125,17 @@ spec fn Scheduler.ticks_below(self, end: Int) -> Int {
   if 0 < end <= 1 << 32 { @ticks_below(end - 1) + @slice_left(u32(end - 1)) } else { 0 }
 }
 
-// The latest that this round can end, if its slices never add up to more than most_ticks.
-spec fn Scheduler.round_deadline(self, most_ticks: Int) -> Int {
-  if @is_starving() { return @now + @ticks_left() }
-  limits = if @arrays.is_empty(:expired) {
-    2 * @settings.starvation_limit
-  } else {
-    @settings.starvation_limit
-  }
-
-  @waiting_since + limits + most_ticks
-}
-
-// The latest that a runnable task can have the processor.
+// The latest that a runnable task can have the processor, if a round's slices never add up to more
+// than most_ticks.
 spec fn Scheduler.turn_deadline(self, id: TaskId, most_ticks: Int) -> Int {
+  this_round = if @is_starving() { @now + @ticks_left() } else { @starves_by(id) + most_ticks }
   next_round = if @array_of(id) == :expired {
     2 * @settings.starvation_limit + most_ticks
   } else {
     0
   }
 
-  @round_deadline(most_ticks) + next_round
+  this_round + next_round
 }
 
 proof fn deadline_holds(history: [Scheduler], id: TaskId, most_tasks: Size, last: Int) {

@@ -16,7 +16,10 @@ pub data PlainTask {
 pub data PlainScheduler {
   settings: Settings,
   now: Int = 0,
-  round_began: Int = 0,
+  // The active tasks that have had no turn since timed_from.
+  timed: List<Int> = [],
+  timed_from: Int = 0,
+  is_starving: Bool = false,
   // In the order in which they were last queued.
   tasks: List<PlainTask> = [],
 }
@@ -35,15 +38,8 @@ pub fn PlainScheduler.bonus(self, task: PlainTask) -> Int {
   task.credit / @settings.ticks_per_bonus - 5
 }
 
-pub fn PlainScheduler.is_starving(self) -> Bool {
-  limit = @settings.starvation_limit
-  expiries = @tasks.filter_map(task => task.expired_at)
-  expiries.any(at => @now - at > limit)
-    or (@now - @round_began > limit and not expiries.any(at => at - @round_began <= limit))
-}
-
 pub fn PlainScheduler.spawn(edit self, id: Int, nice: Int) {
-  @renew(PlainTask { id, nice, credit: 5 * @settings.ticks_per_bonus }, @is_starving())
+  @renew(PlainTask { id, nice, credit: 5 * @settings.ticks_per_bonus }, @is_starving)
 }
 
 pub fn PlainScheduler.fork(edit self, id: Int) {
@@ -55,11 +51,13 @@ pub fn PlainScheduler.fork(edit self, id: Int) {
 }
 
 pub fn PlainScheduler.exit(edit self) {
+  @note_turn()
   _ = @tasks.remove(@position_of_current())
   @end_round_if_over()
 }
 
 pub fn PlainScheduler.sleep(edit self, reason: Reason) {
+  @note_turn()
   at = @position_of_current()
   @tasks[at].sleep = (@now, reason)
   @end_round_if_over()
@@ -85,7 +83,9 @@ pub fn PlainScheduler.wake(edit self, id: Int) -> Bool {
 
 // Returns whether a slice ended.
 pub fn PlainScheduler.tick(edit self) -> Bool {
+  @time_the_waits()
   @now += 1
+  if @longest_timed_wait() > @settings.starvation_limit { @is_starving = true }
   var has_ended = false
   if @current() is not none {
     at = @position_of_current()
@@ -94,12 +94,30 @@ pub fn PlainScheduler.tick(edit self) -> Bool {
     has_ended = @tasks[at].slice == 0
     if has_ended {
       task = @tasks.remove(at)
-      @renew(task, @bonus(task) < 2 or @is_starving())
+      @renew(task, @bonus(task) < 2 or @is_starving)
     }
   }
 
   @end_round_if_over()
   has_ended
+}
+
+fn PlainScheduler.note_turn(edit self) {
+  running = @current()
+  @timed.retain(id => id != running)
+}
+
+// When all the timed tasks have had a turn, starts again with those that are waiting now.
+fn PlainScheduler.time_the_waits(edit self) {
+  @note_turn()
+  if not @timed.is_empty() { return }
+  @timed = @tasks.filter(task => task.is_active() and task.id != @current()).map(task => task.id)
+  @timed_from = @now
+}
+
+fn PlainScheduler.longest_timed_wait(self) -> Int {
+  if @tasks.filter_map(task => task.expired_at).min() is some(first) { return @now - first }
+  if @timed.is_empty() { 0 } else { @now - @timed_from }
 }
 
 fn PlainScheduler.position_of_current(self) -> Int {
@@ -118,5 +136,5 @@ fn PlainScheduler.queue(edit self, task: PlainTask) {
 fn PlainScheduler.end_round_if_over(edit self) {
   if @current() is not none { return }
   for edit task in @tasks { task.expired_at = none }
-  @round_began = @now
+  @is_starving = false
 }

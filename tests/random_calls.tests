@@ -70,7 +70,7 @@ test "the scheduler agrees with a plain one" (seed: u32) {
     call = random_call(edit rng, scheduler)
     make(call, edit scheduler)
     make_plainly(call, edit model)
-    expect scheduler.now == model.now and scheduler.is_starving() == model.is_starving()
+    expect scheduler.now == model.now and scheduler.is_starving() == model.is_starving
     expect scheduler.current().map(id => Int(id)) == model.current()
     for id in 0..capacity {
       expect scheduler.has(u32(id)) == (model.task(id) is not none)
