@@ -104,7 +104,8 @@ Of a `Scheduler`, after any series of calls:
   place. A new or woken task preempts only a less urgent one, and a child never preempts its parent.
 - **A task is credited for its own sleep,** by its length and reason, and debited for the ticks that
   it runs. A sleep never lowers a bonus, and a disk wait never makes a task interactive. A disk wait
-  earns less than another sleep of the same length, unless neither earns anything.
+  earns less than another sleep of the same length, unless neither earns anything. No sleep earns
+  more than its length, or anything beyond the highest bonus.
 - **A call is refused only for a bad id, or when nothing is running,** and then it changes nothing.
 - **No call but `new` and `grow_to` allocates, loops for ever or panics,** unless it takes the clock
   past 2^63 - 1 ticks.

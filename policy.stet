@@ -68,7 +68,10 @@ internal fn Settings.credit_after_sleep(
   slept: Ticks,
   reason: Reason,
 ) -> Ticks {
-  claim result >= credit
+  claim credit <= result <= credit + slept
+
+  // No sleep is banked beyond the ten points from the lowest bonus to the highest.
+  claim result <= max(credit, 10 * @ticks_per_bonus)
   claim if reason is :disk { @is_interactive(result) == @is_interactive(credit) }
 
   (earned, ceiling) = match reason {
