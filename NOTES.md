@@ -31,6 +31,7 @@
 - A sleeping task keeps the rest of its slice, and always wakes into the active array, even in a
   starving round.
 - A child inherits its parent's nice value and bonus, and the parent keeps the processor.
+- A fork with nothing running is refused as `nothing_running`, even if the child's id is bad too.
 - What's left of a task's slice when it exits is dropped, and doesn't go back to its parent.
 - A task's nice value never changes, and only the current task can exit.
 - A scripted task needs the processor to sleep, fork or exit. If its slice ends on the last tick of a

@@ -74,7 +74,8 @@ The numbers are the defaults, for a tick of 1 ms. `Settings` changes the three t
   uses it up moves to the expired array. When the active array is empty, the two swap, and a new
   round begins.
 - **The bonus** starts at 0. It rises by one for each 100 ticks of sleep (`ticks_per_bonus`), and
-  falls by one for each 100 of running. A disk wait counts half, and can't raise it above 1.
+  falls by one for each 100 of running. It's rounded down, so a new task's first tick takes it to -1.
+  A disk wait counts half, and can't raise it above 1.
 - **An interactive task,** one with a bonus of 2 or more, gets its next slice in the active array,
   until the round starves. That happens when an expired task has waited more than 1000 ticks
   (`starvation_limit`). If none has expired, such a wait at the back of the active array counts too.

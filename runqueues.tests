@@ -37,6 +37,12 @@ test "a task expires on the last tick of its slice" {
   expect scheduler.slice_left(0) == 0 and scheduler.bonus(0) == -1
 }
 
+test "a new task loses a point of bonus on its first tick, and another 100 ticks later" {
+  (ticks, bonus) = each((0, 0), (1, -1), (100, -1), (101, -2))
+  var scheduler = with_tasks([-20])
+  expect scheduler.advance(ticks) == ticks and scheduler.bonus(0) == bonus
+}
+
 test "a preempted task keeps its place and the rest of its slice" {
   var scheduler = with_tasks([0, 0])
   _ = scheduler.advance(30)
@@ -270,7 +276,7 @@ test "a fork that's refused costs the parent nothing" {
   expect scheduler.fork(8) fails :id_out_of_range(8)
   expect scheduler.slice_left(0) == 100
   scheduler.exit()
-  expect scheduler.fork(1) fails :nothing_running
+  expect scheduler.fork(each(1, 8)) fails :nothing_running
 }
 
 // If any of these calls walked the tasks, this would take 10^11 steps or more, and run out of time.
