@@ -63,8 +63,9 @@ fn main() {
 
 A bad id, or acting for the current task when there's none, fails with a `Refusal`.
 
-bench/main.stet times the calls. On one x86-64 core, a tick took 3 ns, and a task switch, a sleep with
-its wakeup or a fork with an exit took 7 to 15 ns, with ten tasks or with a million.
+bench/main.stet times the calls. On one x86-64 core, a tick took 5 ns. A task switch, a sleep with its
+wakeup or a fork with an exit took 15 to 20 ns with ten tasks or a thousand, and up to about 90 ns
+with a million, whose table is some 50 MB.
 
 ## How it schedules
 The numbers are the defaults, for a tick of 1 ms. `Settings` changes the three that are named here.
@@ -94,7 +95,7 @@ Of a `Scheduler`, after any series of calls:
 - **The starvation limit holds.** Once an expired task has waited past it, a task that uses up its
   slice goes to the expired array. If it was the last active task, the arrays swap instead.
 - **A round doesn't starve early.** Until some task has waited past the limit without a tick, an
-  interactive task gets its next slice in the active array, and a new task starts there.
+  interactive task gets its next slice in the active array, and a spawned task starts there.
 - **Nobody is lost.** Every task that exists and isn't asleep is in one of the arrays, and the
   processor is idle only if there's no such task.
 - **Nobody waits for ever.** A starving round gains no ticks. A task that could run gets a tick, or
@@ -109,7 +110,8 @@ Of a `Scheduler`, after any series of calls:
   more than its length, or anything beyond the highest bonus.
 - **A call is refused only for a bad id, or when nothing is running,** and then it changes nothing.
 - **No call but `new` and `grow_to` allocates, loops for ever or panics,** unless it takes the clock
-  past 2^63 - 1 ticks.
+  past 2^63 - 1 ticks. A kernel can show that of its own functions with `claim never panics`, as
+  proved.stet does. Its `must not panic` would refuse the calls, which keep their run-time checks.
 
 Of a scripted run that returns a report:
 - **The timeline has every tick once,** from 0 until the time given, or until all the tasks have
