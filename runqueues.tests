@@ -180,6 +180,18 @@ test "a task that arrives behind the timed one is timed from that one's turn" {
   expect scheduler.is_starving() and scheduler.current() == 1
 }
 
+test "a task that joins in the middle of a round starves it within two limits" {
+  var scheduler = with_tasks([0, 0], Settings { base_slice: 10, starvation_limit: 10 })
+  scheduler.tick()
+  scheduler.spawn(2)
+  _ = scheduler.advance(8)
+  scheduler.exit()
+  _ = scheduler.advance(10)
+  scheduler.spawn(3, -20)
+  _ = scheduler.advance(3)
+  expect scheduler.now == 22 and scheduler.is_starving()
+}
+
 test "being chosen and then preempted at once doesn't end a task's wait" {
   var scheduler = with_rested_task(brisk)
   scheduler.spawn(1, 19)
