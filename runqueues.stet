@@ -59,6 +59,7 @@ pub type Scheduler {
   // back of the active array, which can starve too. Once it's past the limit, it's kept until the
   // round ends.
   timed_wait: Wait? = none,
+  round_began_at: ProofOnly<Ticks> = proof_only(0),
   tasks: List<Task> = [],
   arrays: PriorityArrays,
 }
@@ -301,6 +302,7 @@ pub fn Scheduler.advance(edit self, most: Ticks) -> Ticks {
 
   id = @current() else {
     @now += most
+    @round_began_at = proof_only(@now)
     return most
   }
 
@@ -353,6 +355,7 @@ fn Scheduler.enqueue(edit self, id: TaskId, array: Array) {
 fn Scheduler.swap_if_spent(edit self) {
   if @arrays.is_empty(:active) {
     @arrays.swap()
+    @round_began_at = proof_only(@now)
     @timed_wait = none
   }
 }
@@ -401,6 +404,7 @@ pub spec fn Scheduler.is_valid(self) -> Bool {
     and (every id: TaskId { @task(id).slept_at <= @now })
     and (every id: TaskId { @task(id).ready_since <= @now })
     and @is_timing_a_real_wait()
+    and @has_noticed_every_wait()
     and if @arrays.is_empty(:active) { @arrays.is_empty(:expired) and @timed_wait is none }
 }
 
@@ -559,6 +563,16 @@ pub spec fn Scheduler.has_heeded_the_limit(self, before: Scheduler) -> Bool {
       }
     }
   }
+}
+
+// How long a task has gone without the processor in this round, while it could run.
+pub spec fn Scheduler.wait_in_round(self, id: TaskId) -> Int {
+  @now - max(@ready_since(id) else @now, @round_began_at)
+}
+
+// Once any task has waited more than two limits within a round, that round is starving.
+pub spec fn Scheduler.has_noticed_every_wait(self) -> Bool {
+  @is_starving() or every id: TaskId { @wait_in_round(id) <= 2 * @settings.starvation_limit }
 }
 
 // Whether the round is starving, or some task will have waited past the limit if the current one

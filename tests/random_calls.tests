@@ -122,6 +122,15 @@ test "a task that could run does so by the end of the next round" (seed: u32) {
   }
 }
 
+// Brings each task's wait up to date after a call.
+fn add_waits(edit waited: [Int; capacity], before: Scheduler, after: Scheduler) {
+  passed = after.now - before.now
+  for id in 0..capacity {
+    has_run = before.current() == u32(id) and passed > 0
+    waited[id] = if has_run or before.array_of(u32(id)) is none { 0 } else { waited[id] + passed }
+  }
+}
+
 test "a round begins to starve only when a task has waited past the limit" (seed: u32) {
   var rng = random.new(seed)
   settings = random_settings(edit rng)
@@ -129,14 +138,32 @@ test "a round begins to starve only when a task has waited past the limit" (seed
   for _ in 0..calls_in_a_run {
     before = copy scheduler
     make(random_call(edit rng, scheduler), edit scheduler)
-    passed = scheduler.now - before.now
-    for id in 0..capacity {
-      has_run = before.current() == u32(id) and passed > 0
-      waited[id] = if has_run or before.array_of(u32(id)) is none { 0 } else { waited[id] + passed }
-    }
-
+    add_waits(edit waited, before, scheduler)
     if scheduler.is_starving() and not before.is_starving() {
       expect waited.any(ticks => ticks > settings.starvation_limit)
     }
+  }
+}
+
+// Whether a call may have swapped the arrays. A lone task's new slice looks the same either way.
+fn may_have_ended_round(before: Scheduler, after: Scheduler) -> Bool {
+  running = before.current() else return true
+  active = List.filled_by(capacity, id => before.array_of(u32(id))).count(array => array == :active)
+  has_spent_slice = after.now - before.now == before.slice_left(running)
+  active == 1 and (has_spent_slice or after.array_of(running) is none)
+}
+
+test "a round is starving once a task has waited more than two limits in it" (seed: u32) {
+  var rng = random.new(seed)
+
+  // Longer slices put off a round's first expiry, so that waits in the active array matter.
+  settings = Settings { ..random_settings(edit rng), base_slice: 1 + rng.below(30) }
+  var scheduler = Scheduler.new(capacity, settings), waited = [0; capacity]
+  for _ in 0..calls_in_a_run {
+    before = copy scheduler
+    make(random_call(edit rng, scheduler), edit scheduler)
+    add_waits(edit waited, before, scheduler)
+    if may_have_ended_round(before, scheduler) { waited = [0; capacity] }
+    expect scheduler.is_starving() or waited.all(ticks => ticks <= 2 * settings.starvation_limit)
   }
 }
