@@ -8,7 +8,8 @@
 3. No call walks the task list.
 4. The task that runs is the most urgent one in the active array, and equals take turns. The
    processor is never idle while a task could run.
-5. No task that could run is lost or kept waiting for ever.
+5. No task that could run is lost or kept waiting for ever. Once any task has waited more than two
+   limits within a round, that round is starving.
 6. Sleeping never costs a task its bonus, and a disk wait earns less than another sleep as long.
 7. The timeline accounts for every tick once, and every wakeup's delay is reported.
 
@@ -19,9 +20,11 @@
   than `tasks_per_limit`, it's `starvation_limit` scaled up in proportion and rounded down. Idle ticks
   belong to no round, and `advance(0)` begins no tick. A limit beyond the clock's range is never reached.
 - A task that's spawned in a starving round starts in the expired array.
-- One wait is timed against the round's limit: the first expired task's, or until there is one,
-  that of the last active task in line. When that task has a turn, the timing starts again from 0
-  with whoever is last then. A round that starves does so until it ends.
+- A round starves when its first expired task has waited past the round's limit. Until one expires,
+  the last active task in line is timed against that limit. When that task has a turn, the timing
+  starts again from 0 with whoever is last then. A round that starves does so until it ends.
+- An active task that's being timed at the first expiry is timed on until its turn. It starves the
+  round if that timing, with the one that it directly followed, comes to more than two limits.
 - A sleeping task keeps the rest of its slice, and always wakes into the active array, even in a
   starving round.
 - A child inherits its parent's nice value and bonus, and the parent keeps the processor.

@@ -1,9 +1,9 @@
 // Proves that a task that could run does so within a fixed time, whatever calls are made. Nothing
 // here is compiled.
 //
-// While a task waits, the round is starving within three starvation limits: within two if the task
-// began the round, and one if it has expired. From then on the round gains no ticks, so it ends
-// when the slices in it are spent. A task runs in this round, or else in the next.
+// While a task waits, the round is starving within two starvation limits, or one if the task has
+// expired. From then on the round gains no ticks, so it ends when the slices in it are spent. A
+// task runs in this round, or else in the next.
 
 part of runqueues
 
@@ -55,8 +55,8 @@ pub spec fn Scheduler.follows(self, before: Scheduler) -> Bool {
 // A round ends only when no active task is waiting for its turn, and then the expired ones are
 // active.
 spec fn Scheduler.has_begun_a_round(self, before: Scheduler) -> Bool {
-  running = before.current() else return @timed_wait is none
-  @timed_wait is none
+  running = before.current() else return @is_at_start_of_round()
+  @is_at_start_of_round()
     and before.is_last_active(running)
     and @has_served(running, before)
     and @now - before.now <= before.slice_left(running)
@@ -65,15 +65,15 @@ spec fn Scheduler.has_begun_a_round(self, before: Scheduler) -> Bool {
     }
 }
 
-// No call puts off the time when the round starves for a task that's still waiting.
+// No call forgets any of a task's wait, so `is_valid` has the round starving within two limits.
 spec fn Scheduler.has_continued_the_round(self, before: Scheduler) -> Bool {
   running = before.current() else return false
-  (every id: TaskId {
-    if before.is_runnable(id) and not @has_served(id, before) {
-      @array_of(id) == before.array_of(id)
-        and (@is_starving() or @starves_by(id) <= before.starves_by(id))
-    }
-  })
+  @round.began_at == before.round.began_at
+    and (every id: TaskId {
+      if before.is_runnable(id) and not @has_served(id, before) {
+        @array_of(id) == before.array_of(id) and @wait_began_at(id) == before.wait_began_at(id)
+      }
+    })
     and if @is_starving() {
       @has_gained_no_ticks(running, before)
     } else {
@@ -81,13 +81,10 @@ spec fn Scheduler.has_continued_the_round(self, before: Scheduler) -> Bool {
     }
 }
 
-// The latest that the round can go without starving, while a task waits. The timing can start again
-// when the timed task has a turn ahead of this one, and once more when the first task expires.
+// The latest that the round can go without starving, while a task waits.
 spec fn Scheduler.starves_by(self, id: TaskId) -> Int {
   limit = @settings.starvation_limit
-  wait = @timed_wait else return @now + 2 * limit
-  if not @arrays.is_empty(:expired) { return wait.since + limit }
-  wait.since + if @arrays.is_ahead(wait.task, id) { 3 * limit } else { 2 * limit }
+  @wait_began_at(id) + if @array_of(id) == :expired { limit } else { 2 * limit }
 }
 
 spec fn Scheduler.has_gained_no_ticks(self, running: TaskId, before: Scheduler) -> Bool {

@@ -19,6 +19,8 @@ pub data PlainScheduler {
   // The active tasks that have had no turn since timed_from.
   timed: List<Int> = [],
   timed_from: Int = 0,
+  // When the timing before that one began. No active task has been waiting for longer.
+  last_timed_from: Int = 0,
   is_starving: Bool = false,
   // In the order in which they were last queued.
   tasks: List<PlainTask> = [],
@@ -85,7 +87,9 @@ pub fn PlainScheduler.wake(edit self, id: Int) -> Bool {
 pub fn PlainScheduler.tick(edit self) -> Bool {
   @time_the_waits()
   @now += 1
-  if @longest_timed_wait() > @settings.starvation_limit { @is_starving = true }
+  if @timed.is_empty() { @forget_the_timings() }
+  limit = @settings.starvation_limit
+  if @longest_timed_wait() > limit or @now - @last_timed_from > 2 * limit { @is_starving = true }
   var has_ended = false
   if @current() is not none {
     at = @position_of_current()
@@ -112,7 +116,13 @@ fn PlainScheduler.time_the_waits(edit self) {
   @note_turn()
   if not @timed.is_empty() { return }
   @timed = @tasks.filter(task => task.is_active() and task.id != @current()).map(task => task.id)
+  @last_timed_from = @timed_from
   @timed_from = @now
+}
+
+fn PlainScheduler.forget_the_timings(edit self) {
+  @timed_from = @now
+  @last_timed_from = @now
 }
 
 fn PlainScheduler.longest_timed_wait(self) -> Int {
@@ -137,4 +147,5 @@ fn PlainScheduler.end_round_if_over(edit self) {
   if @current() is not none { return }
   for edit task in @tasks { task.expired_at = none }
   @is_starving = false
+  @forget_the_timings()
 }
