@@ -42,6 +42,13 @@ test "typing is answered at once while computations run" {
   expect report.tasks[0].longest_wait == 0
 }
 
+const typist = Script { name: "editor", steps: [:sleep(150, :event), :run(3), :repeat] }
+
+test "typing never stops beside 32 computations" {
+  report = run([typist] + List.filled(32, hog("hog")), until: 60_000)
+  expect (report.tasks[0].ran, report.tasks[0].longest_wait) == (1176, 0)
+}
+
 test "typing isn't held up after a busy second in which nobody waited" {
   // The editor's slice ends in the middle of this keystroke, 12 ticks after the hogs have started.
   editor = Script { name: "editor", steps: [:run(98), :sleep(2902, :event), :run(3)] }
