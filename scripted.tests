@@ -49,6 +49,11 @@ test "typing never stops beside 32 computations" {
   expect (report.tasks[0].ran, report.tasks[0].longest_wait) == (1176, 0)
 }
 
+test "typing never stops, however many computations start with it" (hogs: u8) {
+  report = run([typist] + List.filled(hogs, hog("hog")), until: 60_000)
+  expect report.tasks[0].longest_wait == 0
+}
+
 test "typing isn't held up after a busy second in which nobody waited" {
   // The editor's slice ends in the middle of this keystroke, 12 ticks after the hogs have started.
   editor = Script { name: "editor", steps: [:run(98), :sleep(2902, :event), :run(3)] }
