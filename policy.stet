@@ -22,6 +22,9 @@ pub type Reason = event | disk
 
 pub type Period = Int where 1 <= it <= 0xffff_ffff
 
+// A number of tasks that can run.
+pub type Load = Int where it >= 1
+
 // The defaults suit a tick of one millisecond.
 pub data Settings {
   // The length of a slice at nice 0.
@@ -30,6 +33,22 @@ pub data Settings {
   ticks_per_bonus: Period = 100,
   // How long an expired task waits before interactive tasks have to expire too.
   starvation_limit: Ticks = 1000,
+  // The number of tasks that starvation_limit is meant for. A round of more has a longer limit.
+  tasks_per_limit: Load = 5,
+}
+
+// The starvation limit of a round that begins with the given number of runnable tasks. No wait can
+// be longer than the clock's range, so that stands for any limit beyond it.
+internal fn Settings.limit_for(self, runnable: Size) -> Ticks {
+  claim result >= @starvation_limit
+  claim if runnable <= @tasks_per_limit {
+    result == @starvation_limit
+  } else {
+    result == min(@starvation_limit * runnable / @tasks_per_limit, Int.max_value())
+  }
+
+  if runnable <= @tasks_per_limit { return @starvation_limit }
+  @starvation_limit.mul_div(runnable, @tasks_per_limit, :floor) else Int.max_value()
 }
 
 // Runs from twice the base slice at nice -20 to a twentieth of it at nice 19.

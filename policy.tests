@@ -32,3 +32,11 @@ test "the longest sleep earns only up to its ceiling" {
 test "running spends credit until there's none" {
   expect credit_after_running(30, 10) == 20 and credit_after_running(30, 31) == 0
 }
+
+test "a round's limit is exact even if the product is beyond the clock's range" {
+  most = Int.max_value()
+  expect Settings { starvation_limit: 5 << 60 }.limit_for(6) == 6 << 60
+  expect Settings { starvation_limit: 5 << 60 }.limit_for(8) == most
+  expect Settings { starvation_limit: most, tasks_per_limit: 1 }.limit_for(1 << 32) == most
+  expect Settings { tasks_per_limit: most }.limit_for(1 << 32) == 1000
+}

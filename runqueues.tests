@@ -235,11 +235,82 @@ test "the longest wait really is about three starvation limits" {
 }
 
 test "by default, a round starves once an expired task has waited more than 1000 ticks" {
-  var scheduler = with_tasks([-20, -20, -20, -20, -20, -20, -20])
+  var scheduler = with_tasks([-20, -20, -20, -20, -20, -20, -20], Settings { tasks_per_limit: 7 })
   _ = scheduler.run_slices(6)
   expect scheduler.now == 200 + 1000 and not scheduler.is_starving()
   scheduler.tick()
   expect scheduler.is_starving()
+}
+
+// The first task runs for longer than any of these tests' limits, while the others wait.
+const sluggish = Settings { base_slice: 10_000 }
+
+fn Scheduler.spawn_more(edit self, count: Size) {
+  first = @tasks.size
+  @grow_to(first + count)
+  for id in first..first + count { @spawn(u32(id)) }
+}
+
+fn with_load(count: Size, settings: Settings) -> Scheduler {
+  var scheduler = Scheduler.new(0, settings)
+  scheduler.spawn_more(count)
+  scheduler
+}
+
+// Returns the time when the round is first starving.
+fn Scheduler.tick_until_starving(edit self) -> Ticks {
+  while not @is_starving() { @tick() }
+  @now
+}
+
+test "a round's limit grows with the tasks that begin it, rounded down" {
+  (count, settings, time) = each(
+    (2, sluggish, 1001),
+    (6, sluggish, 1201),
+    (10, sluggish, 2001),
+    (10, Settings { ..sluggish, tasks_per_limit: 10 }, 1001),
+    (7, Settings { ..sluggish, starvation_limit: 11 }, 16),
+  )
+
+  var scheduler = with_load(count, settings)
+  expect scheduler.tick_until_starving() == time
+}
+
+test "tasks that arrive after a round's first tick don't raise its limit" {
+  (ticks, time) = each((0, 2001), (1, 1001))
+  var scheduler = with_load(5, sluggish)
+  _ = scheduler.advance(ticks)
+  scheduler.spawn_more(5)
+  expect scheduler.tick_until_starving() == time
+}
+
+test "sleepers don't count toward a round's limit, but a later sleep doesn't lower it" {
+  (ticks, time) = each((0, 1001), (1, 2001))
+  var scheduler = with_load(10, sluggish)
+  _ = scheduler.advance(ticks)
+  for _ in 0..5 { scheduler.sleep(:event) }
+  expect scheduler.tick_until_starving() == time
+}
+
+test "an idle tick doesn't set a round's limit" {
+  var scheduler = with_load(0, sluggish)
+  scheduler.tick()
+  scheduler.spawn_more(10)
+  expect scheduler.tick_until_starving() == 1 + 2001
+}
+
+test "a child that expires before a round's first tick counts toward its limit" {
+  settings = Settings { base_slice: 1, starvation_limit: 10, tasks_per_limit: 1 }
+  var scheduler = with_rested_task(settings)
+  expect scheduler.wake(0)
+  scheduler.fork(1)
+  while scheduler.array_of(1) == :expired { scheduler.tick() }
+  expect scheduler.now == 5000 + 21
+}
+
+test "a limit that's beyond the clock's range is never reached" {
+  var scheduler = with_load(3, Settings { starvation_limit: Int.max_value(), tasks_per_limit: 1 })
+  expect scheduler.run_slices(2) == [(0, 100), (1, 100)] and not scheduler.is_starving()
 }
 
 test "idle time starves nobody" { expect not with_rested_task(brisk).is_starving() }

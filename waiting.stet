@@ -9,17 +9,23 @@ part of runqueues
 
 // Any series of calls makes such a history, since each of them claims `is_valid` and `follows`. The
 // longest slice is twice the base slice.
-pub proof fn nobody_waits_for_ever(history: [Scheduler], id: TaskId, most_tasks: Size) {
+pub proof fn nobody_waits_for_ever(
+  history: [Scheduler],
+  id: TaskId,
+  most_tasks: Size,
+  largest_limit: Ticks,
+) {
   require history.size > 0
   require every state in history { state.is_valid() and state.task_count() <= most_tasks }
+  require every state in history { (state.round.limit else 0) <= largest_limit }
   require every at in 1..history.size { history[at].follows(history[at - 1]) }
   require history[0].is_runnable(id)
   require every at in 1..history.size { not history[at].has_served(id, history[at - 1]) }
 
   claim history[history.size - 1].now - history[0].now
-    <= 3 * history[0].settings.starvation_limit + 4 * history[0].settings.base_slice * most_tasks
+    <= 3 * largest_limit + 4 * history[0].settings.base_slice * most_tasks
 
-  deadline_holds(history, id, most_tasks, history.size - 1)
+  deadline_holds(history, id, most_tasks, largest_limit, history.size - 1)
   round_has_few_ticks(history[0], most_tasks)
 }
 
@@ -82,8 +88,7 @@ spec fn Scheduler.has_continued_the_round(self, before: Scheduler) -> Bool {
 }
 
 // The latest that the round can go without starving, while a task waits.
-spec fn Scheduler.starves_by(self, id: TaskId) -> Int {
-  limit = @settings.starvation_limit
+spec fn Scheduler.starves_by(self, id: TaskId, limit: Ticks) -> Int {
   @wait_began_at(id) + if @array_of(id) == :expired { limit } else { 2 * limit }
 }
 
@@ -124,20 +129,28 @@ spec fn Scheduler.ticks_below(self, end: Int) -> Int {
 
 // The latest that a runnable task can have the processor, if a round's slices never add up to more
 // than most_ticks.
-spec fn Scheduler.turn_deadline(self, id: TaskId, most_ticks: Int) -> Int {
-  this_round = if @is_starving() { @now + @ticks_left() } else { @starves_by(id) + most_ticks }
-  next_round = if @array_of(id) == :expired {
-    2 * @settings.starvation_limit + most_ticks
+spec fn Scheduler.turn_deadline(self, id: TaskId, most_ticks: Int, largest_limit: Ticks) -> Int {
+  this_round = if @is_starving() {
+    @now + @ticks_left()
   } else {
-    0
+    @starves_by(id, largest_limit) + most_ticks
   }
+
+  next_round = if @array_of(id) == :expired { 2 * largest_limit + most_ticks } else { 0 }
 
   this_round + next_round
 }
 
-proof fn deadline_holds(history: [Scheduler], id: TaskId, most_tasks: Size, last: Int) {
+proof fn deadline_holds(
+  history: [Scheduler],
+  id: TaskId,
+  most_tasks: Size,
+  largest_limit: Ticks,
+  last: Int,
+) {
   require 0 <= last < history.size
   require every state in history { state.is_valid() and state.task_count() <= most_tasks }
+  require every state in history { (state.round.limit else 0) <= largest_limit }
   require every at in 1..history.size { history[at].follows(history[at - 1]) }
   require history[0].is_runnable(id)
   require every at in 1..last + 1 { not history[at].has_served(id, history[at - 1]) }
@@ -146,23 +159,31 @@ proof fn deadline_holds(history: [Scheduler], id: TaskId, most_tasks: Size, last
   spec most_ticks = 2 * history[0].settings.base_slice * most_tasks
 
   claim history[last].is_runnable(id) and history[last].settings == history[0].settings
-  claim history[last].turn_deadline(id, most_ticks) <= history[0].turn_deadline(id, most_ticks)
+  claim history[last].turn_deadline(id, most_ticks, largest_limit)
+    <= history[0].turn_deadline(id, most_ticks, largest_limit)
 
   if last > 0 {
-    deadline_holds(history, id, most_tasks, last - 1)
+    deadline_holds(history, id, most_tasks, largest_limit, last - 1)
     round_has_few_ticks(history[last - 1], most_tasks)
-    no_call_puts_off_a_turn(history[last - 1], history[last], id, most_ticks)
+    no_call_puts_off_a_turn(history[last - 1], history[last], id, most_ticks, largest_limit)
   }
 }
 
-proof fn no_call_puts_off_a_turn(before: Scheduler, after: Scheduler, id: TaskId, most_ticks: Int) {
+proof fn no_call_puts_off_a_turn(
+  before: Scheduler,
+  after: Scheduler,
+  id: TaskId,
+  most_ticks: Int,
+  largest_limit: Ticks,
+) {
   require before.is_valid(), after.is_valid(), after.follows(before)
   require before.is_runnable(id),
     not after.has_served(id, before),
     before.ticks_left() <= most_ticks
 
   claim after.is_runnable(id)
-  claim after.turn_deadline(id, most_ticks) <= before.turn_deadline(id, most_ticks)
+  claim after.turn_deadline(id, most_ticks, largest_limit)
+    <= before.turn_deadline(id, most_ticks, largest_limit)
 
   if after.is_starving() { a_starving_round_gains_no_ticks(before, after) }
 }

@@ -16,6 +16,7 @@ pub data PlainTask {
 pub data PlainScheduler {
   settings: Settings,
   now: Int = 0,
+  round_limit: Int? = none,
   // The active tasks that have had no turn since timed_from.
   timed: List<Int> = [],
   timed_from: Int = 0,
@@ -85,10 +86,11 @@ pub fn PlainScheduler.wake(edit self, id: Int) -> Bool {
 
 // Returns whether a slice ended.
 pub fn PlainScheduler.tick(edit self) -> Bool {
+  limit = @round_limit else @limit_for_the_load()
+  @round_limit = limit
   @time_the_waits()
   @now += 1
   if @timed.is_empty() { @forget_the_timings() }
-  limit = @settings.starvation_limit
   if @longest_timed_wait() > limit or @now - @last_timed_from > 2 * limit { @is_starving = true }
   var has_ended = false
   if @current() is not none {
@@ -104,6 +106,11 @@ pub fn PlainScheduler.tick(edit self) -> Bool {
 
   @end_round_if_over()
   has_ended
+}
+
+fn PlainScheduler.limit_for_the_load(self) -> Int {
+  load = max(@tasks.count(task => task.sleep is none), @settings.tasks_per_limit)
+  @settings.starvation_limit * load / @settings.tasks_per_limit
 }
 
 fn PlainScheduler.note_turn(edit self) {
@@ -147,5 +154,6 @@ fn PlainScheduler.end_round_if_over(edit self) {
   if @current() is not none { return }
   for edit task in @tasks { task.expired_at = none }
   @is_starving = false
+  @round_limit = none
   @forget_the_timings()
 }

@@ -20,6 +20,7 @@ fn random_settings(edit rng: random.Rng) -> Settings {
     base_slice: 1 + rng.below(6),
     ticks_per_bonus: 1 + rng.below(8),
     starvation_limit: rng.below(20),
+    tasks_per_limit: 1 + rng.below(capacity),
   }
 }
 
@@ -108,7 +109,8 @@ test "no call adds ticks to a starving round, and each tick that passes is one o
 test "a task that could run does so by the end of the next round" (seed: u32) {
   var rng = random.new(seed)
   settings = random_settings(edit rng)
-  longest_wait = 3 * settings.starvation_limit + capacity * 4 * settings.base_slice
+  largest_limit = settings.starvation_limit * capacity / settings.tasks_per_limit
+  longest_wait = 3 * largest_limit + capacity * 4 * settings.base_slice
   var scheduler = Scheduler.new(capacity, settings), waiting_since = [0; capacity]
   for _ in 0..calls_in_a_run {
     before = copy scheduler
@@ -134,23 +136,18 @@ fn add_waits(edit waited: [Int; capacity], before: Scheduler, after: Scheduler) 
 test "a round begins to starve only when a task has waited past the limit" (seed: u32) {
   var rng = random.new(seed)
   settings = random_settings(edit rng)
-  var scheduler = Scheduler.new(capacity, settings), waited = [0; capacity]
+  var scheduler = Scheduler.new(capacity, settings), model = PlainScheduler { settings }
+  var waited = [0; capacity]
   for _ in 0..calls_in_a_run {
     before = copy scheduler
-    make(random_call(edit rng, scheduler), edit scheduler)
+    call = random_call(edit rng, scheduler)
+    make(call, edit scheduler)
+    make_plainly(call, edit model)
     add_waits(edit waited, before, scheduler)
     if scheduler.is_starving() and not before.is_starving() {
-      expect waited.any(ticks => ticks > settings.starvation_limit)
+      expect model.round_limit is some(limit) and waited.any(ticks => ticks > limit)
     }
   }
-}
-
-// Whether a call may have swapped the arrays. A lone task's new slice looks the same either way.
-fn may_have_ended_round(before: Scheduler, after: Scheduler) -> Bool {
-  running = before.current() else return true
-  active = List.filled_by(capacity, id => before.array_of(u32(id))).count(array => array == :active)
-  has_spent_slice = after.now - before.now == before.slice_left(running)
-  active == 1 and (has_spent_slice or after.array_of(running) is none)
 }
 
 test "a round is starving once a task has waited more than two limits in it" (seed: u32) {
@@ -158,12 +155,18 @@ test "a round is starving once a task has waited more than two limits in it" (se
 
   // Longer slices put off a round's first expiry, so that waits in the active array matter.
   settings = Settings { ..random_settings(edit rng), base_slice: 1 + rng.below(30) }
-  var scheduler = Scheduler.new(capacity, settings), waited = [0; capacity]
+  var scheduler = Scheduler.new(capacity, settings), model = PlainScheduler { settings }
+  var waited = [0; capacity]
   for _ in 0..calls_in_a_run {
     before = copy scheduler
-    make(random_call(edit rng, scheduler), edit scheduler)
+    call = random_call(edit rng, scheduler)
+    make(call, edit scheduler)
+    make_plainly(call, edit model)
     add_waits(edit waited, before, scheduler)
-    if may_have_ended_round(before, scheduler) { waited = [0; capacity] }
-    expect scheduler.is_starving() or waited.all(ticks => ticks <= 2 * settings.starvation_limit)
+    if model.round_limit is some(limit) {
+      expect scheduler.is_starving() or waited.all(ticks => ticks <= 2 * limit)
+    } else {
+      waited = [0; capacity]  // The round hasn't had a tick yet.
+    }
   }
 }

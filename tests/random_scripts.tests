@@ -124,6 +124,7 @@ test "a run agrees with one that's made a tick at a time" (seed: u32) {
     base_slice: 1 + rng.below(8),
     ticks_per_bonus: 1 + rng.below(8),
     starvation_limit: rng.below(30),
+    tasks_per_limit: 1 + rng.below(8),
   }
 
   report = scripted.run(scripts, until, settings)
