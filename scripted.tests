@@ -78,6 +78,17 @@ test "a child follows its own steps, on half of its parent's slice" {
   expect report.tasks.map(task => task.exited_at) == [110, 140]
 }
 
+// Runs a shell beside some computations, and returns each of its commands' longest wait.
+fn waits_of_commands(length: Ticks, hogs: Size) -> List<Ticks> {
+  steps: List<Step> = [:sleep(1000, :event), :fork("command", [:run(length)]), :repeat]
+  report = run([Script { name: "shell", steps }] + List.filled(hogs, hog("hog")), until: 100_000)
+  report.tasks[1 + hogs..].map(command => command.longest_wait)
+}
+
+test "a shell's commands all run at once beside 8 computations" {
+  expect waits_of_commands(length: 5, hogs: 8) == List.filled(100, 0)
+}
+
 test "a task whose slice ends with its work takes its next step in its next turn" {
   report = run([Script { name: "a", steps: [:run(100)] }, hog("b")], until: 300)
   expect report.tasks[0].exited_at == 200
