@@ -11,6 +11,7 @@ pub data PlainTask {
   priority: Int = 0,
   expired_at: Int? = none,
   sleep: (Int, Reason)? = none,
+  parent: Int? = none,
 }
 
 pub data PlainScheduler {
@@ -28,6 +29,10 @@ pub data PlainScheduler {
 }
 
 pub fn PlainTask.is_active(self) -> Bool { @expired_at is none and @sleep is none }
+
+fn PlainTask.full_slice(self, settings: Settings) -> Int {
+  (settings.base_slice * (20 - @nice) + 19) / 20
+}
 
 pub fn PlainScheduler.task(self, id: Int) -> PlainTask? {
   @tasks.first_where(task => task.id == id)
@@ -48,14 +53,21 @@ pub fn PlainScheduler.spawn(edit self, id: Int, nice: Int) {
 pub fn PlainScheduler.fork(edit self, id: Int) {
   parent = @position_of_current()
   left = @tasks[parent].slice
-  child = PlainTask { ..@tasks[parent], id, slice: left / 2 }
+  child = PlainTask { ..@tasks[parent], id, slice: left / 2, parent: @current() }
   @tasks[parent].slice = (left + 1) / 2
   if left == 1 { @renew(child, true) } else { @queue(child) }
 }
 
 pub fn PlainScheduler.exit(edit self) {
   @note_turn()
-  _ = @tasks.remove(@position_of_current())
+  gone = @tasks.remove(@position_of_current())
+  for edit task in @tasks {
+    if task.parent == gone.id { task.parent = none }
+    if task.id == gone.parent and task.expired_at is none {
+      task.slice = min(task.slice + gone.slice, task.full_slice(@settings))
+    }
+  }
+
   @end_round_if_over()
 }
 
@@ -142,7 +154,7 @@ fn PlainScheduler.position_of_current(self) -> Int {
 }
 
 fn PlainScheduler.renew(edit self, task: PlainTask, expires: Bool) {
-  slice = (@settings.base_slice * (20 - task.nice) + 19) / 20
+  slice = task.full_slice(@settings)
   @queue(PlainTask { ..task, slice, expired_at: if expires { @now } else { none } })
 }
 
