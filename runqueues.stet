@@ -44,6 +44,10 @@ type Task {
   slice: Ticks = 0,
   credit: Ticks = 0,
   slept_at: Ticks = 0,
+  // The id that its parent had, which may since have gone to a younger task.
+  forked_by: TaskId? = none,
+  // A younger task never has a lower one.
+  serial: u64 = 0,
   // When it last ran for a tick or became able to run.
   ready_since: ProofOnly<Ticks> = proof_only(0),
 }
@@ -74,6 +78,7 @@ pub type Scheduler {
   round: Round = Round {},
   tasks: List<Task> = [],
   runnable_count: Size = 0,
+  last_serial: u64 = 0,
   arrays: PriorityArrays,
 }
   claim every pub method {
@@ -84,6 +89,9 @@ pub type Scheduler {
   }
   claim every pub method {
     if (old self).is_valid() { @has_kept_one_limit(old self) }
+  }
+  claim every pub method {
+    if (old self).is_valid() { @has_kept_the_parents(old self) }
   }
   // waiting.stet proves from this that no task waits for ever.
   claim every pub method {
@@ -172,9 +180,10 @@ pub fn Scheduler.spawn(edit self, id: TaskId, nice: Nice = 0) fails Refusal {
     @task(id).nice == nice and @bonus(id) == 0 and @has_joined_in_turn(id, before)
   }
 
+  claim if succeeds { @parent_of(id) is none }
+
   @check_unused(id)
-  @tasks[id] = Task { state: :runnable, nice, credit: @settings.credit_for(0) }
-  @runnable_count += 1
+  @add_task(id, Task { state: :runnable, nice, credit: @settings.credit_for(0) })
   @give_new_slice(id, may_stay_active: true)
 }
 
@@ -207,16 +216,21 @@ pub fn Scheduler.fork(edit self, child: TaskId) fails Refusal {
       }
   }
 
+  claim if succeeds and before.is_valid() {
+    @parent_of(child) == before.current()
+      or (@parent_of(child) is none and before.last_serial == u64.max_value())
+  }
+
   parent = @current() else fail :nothing_running
   @check_unused(child)
   share = @tasks[parent].slice / 2
   @tasks[parent].slice -= share
-  @tasks[child] = Task { ..@tasks[parent], slice: share }
-  @runnable_count += 1
+  @add_task(child, Task { ..@tasks[parent], slice: share, forked_by: parent })
   if share > 0 { @enqueue(child, :active) } else { @give_new_slice(child, may_stay_active: false) }
 }
 
-// Ends the current task, and frees its id.
+// Ends the current task, and frees its id. What's left of its slice goes to the task that forked
+// it, up to that one's full slice.
 pub fn Scheduler.exit(edit self) fails Refusal {
   spec before = old self
 
@@ -224,11 +238,23 @@ pub fn Scheduler.exit(edit self) fails Refusal {
   claim succeeds == (before.current() is not none)
   claim if fails { identical(self, before) }
   claim if before.is_valid() and before.current() is some(id) {
-    not @has(id) and @has_changed_only(id, before, ends_round: before.is_last_active(id))
+    not @has(id) and every other: TaskId {
+      if before.parent_of(id) == other and before.array_of(other) != :expired {
+        @has_given_ticks(other, before.slice_left(id), before)
+      } else {
+        other == id or @has_left_alone(other, before, ends_round: before.is_last_active(id))
+      }
+    }
   }
 
   id = @current() else fail :nothing_running
   @stop_timing(id)
+  if @parent_of(id) is some(parent) {
+    // An expired parent has no room, since its next slice is full already.
+    room = @settings.full_slice(@tasks[parent].nice) - @tasks[parent].slice
+    @tasks[parent].slice += min(@tasks[id].slice, room)
+  }
+
   @tasks[id].state = :unused
   @runnable_count -= 1
   @arrays.remove_first()
@@ -362,6 +388,21 @@ fn Scheduler.check_unused(self, id: TaskId) fails Refusal {
   if @has(id) { fail :id_in_use(id) }
 }
 
+fn Scheduler.add_task(edit self, id: TaskId, task: Task) {
+  // If the serials ever ran out, tasks that tied wouldn't count as parent and child. That only
+  // drops ticks, where wrapping could give them to a stranger.
+  @last_serial = @last_serial.saturating_add(1)
+  @tasks[id] = Task { ..task, serial: @last_serial }
+  @runnable_count += 1
+}
+
+// The task that forked this one, unless it has exited.
+fn Scheduler.parent_of(self, id: TaskId) -> TaskId? {
+  child = try @tasks.get(id)
+  parent = try child.forked_by
+  if @has(parent) and @tasks[parent].serial < child.serial { parent } else { none }
+}
+
 fn Scheduler.give_new_slice(edit self, id: TaskId, may_stay_active: Bool) {
   @tasks[id].slice = @settings.full_slice(@tasks[id].nice)
   if @is_starving() {
@@ -423,6 +464,7 @@ pub spec fn Scheduler.is_valid(self) -> Bool {
     })
     and (every id: TaskId { @task(id).slept_at <= @now })
     and (every id: TaskId { @task(id).ready_since <= @now })
+    and (every id: TaskId { @task(id).serial <= @last_serial })
     and @runnable_count == @tasks.count(task => task.state is :runnable)
     and @round.began_at <= @now
     and (@round.limit is none) == (@round.began_at == @now)
@@ -524,6 +566,27 @@ pub spec fn Scheduler.has_changed_only(
   ends_round: Bool,
 ) -> Bool {
   every other: TaskId { other == id or @has_left_alone(other, before, ends_round) }
+}
+
+// Whether a task has gained some ticks, up to its full slice, and is otherwise just as it was.
+spec fn Scheduler.has_given_ticks(self, id: TaskId, ticks: Int, before: Scheduler) -> Bool {
+  @slice_left(id) == min(before.slice_left(id) + ticks, before.full_slice(id))
+    and identical(@task(id), Task { ..before.task(id), slice: @task(id).slice })
+    and @array_of(id) == before.array_of(id)
+    and @arrays.ticket(id) == before.arrays.ticket(id)
+}
+
+// A task has the same parent until that one exits, and none from then on, whoever gets the id.
+spec fn Scheduler.has_kept_the_parents(self, before: Scheduler) -> Bool {
+  every id: TaskId {
+    if before.has(id) and @has(id) {
+      if before.parent_of(id) is some(parent) and @has(parent) {
+        @parent_of(id) == parent
+      } else {
+        @parent_of(id) is none
+      }
+    }
+  }
 }
 
 // Every tick that passes comes out of the current task's slice, and out of no other. Only a task

@@ -362,6 +362,81 @@ test "a fork that's refused costs the parent nothing" {
   expect scheduler.fork(each(1, 8)) fails :nothing_running
 }
 
+// Task 0 has forked task 1, and sleeps with 50 ticks left.
+fn with_command() -> Scheduler {
+  var scheduler = with_tasks([0])
+  scheduler.fork(1)
+  scheduler.sleep(:event)
+  scheduler
+}
+
+test "an exiting child gives what's left of its slice to its sleeping parent" {
+  var scheduler = with_command()
+  _ = scheduler.advance(5)
+  scheduler.exit()
+  expect scheduler.slice_left(0) == 95 and scheduler.current() is none
+}
+
+test "a later slice goes back too, but only up to the parent's full slice" {
+  (ticks, left) = each((10, 100), (70, 80))
+  var scheduler = with_command()
+  expect scheduler.advance(50) == 50 and scheduler.advance(ticks) == ticks
+  scheduler.exit()
+  expect scheduler.slice_left(0) == left
+}
+
+test "an active parent gets the ticks, and keeps its place in line and its bonus" {
+  var scheduler = with_command()
+  scheduler.spawn(2)
+  expect scheduler.wake(0)
+  scheduler.spawn(3)
+  _ = scheduler.advance(5)
+  scheduler.exit()
+  expect scheduler.bonus(0) == 0 and scheduler.run_slices(3) == [(2, 100), (0, 95), (3, 100)]
+}
+
+test "an expired parent gets nothing, even if the exit ends the round" {
+  var scheduler = with_tasks([0])
+  scheduler.fork(1)
+  has_rival = each(false, true)
+  if has_rival { scheduler.spawn(2) }
+  expect scheduler.run_slices(1) == [(0, 50)]
+  scheduler.exit()
+  if has_rival {
+    expect scheduler.slice_left(0) == 0 and scheduler.run_slices(1) == [(2, 100)]
+  }
+
+  expect scheduler.run_slices(1) == [(0, 100)]
+}
+
+test "a task that has the id of an exited parent gets nothing" {
+  var scheduler = with_tasks([])
+  scheduler.last_serial = each(0, u64.max_value() - 2, u64.max_value())
+  scheduler.spawn(0)
+  scheduler.fork(1)
+  scheduler.exit()
+  scheduler.fork(0)
+  scheduler.exit()
+  expect scheduler.slice_left(0) == 25
+}
+
+test "a spawned task's ticks are dropped, even if a child had its id" {
+  var scheduler = with_command()
+  _ = scheduler.advance(40)
+  scheduler.exit()
+  scheduler.spawn(1)
+  scheduler.exit()
+  expect scheduler.slice_left(0) == 60
+}
+
+test "an orphan's ticks don't go to its grandparent" {
+  var scheduler = with_command()
+  scheduler.fork(2)
+  scheduler.exit()
+  scheduler.exit()
+  expect scheduler.slice_left(0) == 75
+}
+
 // If any of these calls walked the tasks, this would take 10^11 steps or more, and run out of time.
 test "no call walks a million tasks" {
   set_time_limit(120s)

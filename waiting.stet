@@ -35,12 +35,12 @@ pub proof fn a_starving_round_gains_no_ticks(before: Scheduler, after: Scheduler
   claim after.ticks_left() <= before.ticks_left() - (after.now - before.now)
 
   if before.current() is some(running) {
-    prove every child: TaskId {
-      if after.has_shared_ticks(running, child, before) {
+    prove every receiver: TaskId {
+      if after.has_shared_ticks(running, receiver, before) {
         after.ticks_left() <= before.ticks_left() - (after.now - before.now)
       }
     } by {
-      ticks_add_up(before, after, running, child, 1 << 32)
+      ticks_add_up(before, after, running, receiver, 1 << 32)
     }
   }
 }
@@ -98,17 +98,17 @@ spec fn Scheduler.has_gained_no_ticks(self, running: TaskId, before: Scheduler) 
   }
 }
 
-// Whether the running task has paid for the time and for a child's ticks, and nobody else has
-// gained any. If there's no child, then child is the running task.
+// Whether the running task has paid for the time and for what its child or its parent has gained,
+// and nobody else has gained any ticks. If it gave none away, then it's the receiver itself.
 spec fn Scheduler.has_shared_ticks(
   self,
   running: TaskId,
-  child: TaskId,
+  receiver: TaskId,
   before: Scheduler,
 ) -> Bool {
-  given = if child == running { 0 } else { @slice_left(child) }
+  given = if receiver == running { 0 } else { @slice_left(receiver) - before.slice_left(receiver) }
   @slice_left(running) + given <= before.slice_left(running) - (@now - before.now)
-    and every id: TaskId { id == child or @slice_left(id) <= before.slice_left(id) }
+    and every id: TaskId { id == receiver or @slice_left(id) <= before.slice_left(id) }
 }
 
 pub spec fn Scheduler.task_count(self) -> Int { @tasks.count(task => task.state is not :unused) }
@@ -192,22 +192,26 @@ proof fn ticks_add_up(
   before: Scheduler,
   after: Scheduler,
   running: TaskId,
-  child: TaskId,
+  receiver: TaskId,
   end: Int,
 ) {
   require 0 <= end <= 1 << 32,
     after.now >= before.now,
-    after.has_shared_ticks(running, child, before)
+    after.has_shared_ticks(running, receiver, before)
   decreases end
 
-  spec given = if child == running { 0 } else { after.slice_left(child) }
+  spec given = if receiver == running {
+    0
+  } else {
+    after.slice_left(receiver) - before.slice_left(receiver)
+  }
 
   claim after.ticks_below(end)
     <= before.ticks_below(end)
-      + (if child < end { given } else { 0 })
+      + (if receiver < end { given } else { 0 })
       - (if running < end { given + after.now - before.now } else { 0 })
 
-  if end > 0 { ticks_add_up(before, after, running, child, end - 1) }
+  if end > 0 { ticks_add_up(before, after, running, receiver, end - 1) }
 }
 
 proof fn round_has_few_ticks(state: Scheduler, most_tasks: Size) {

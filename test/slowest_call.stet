@@ -12,8 +12,8 @@ const sleeper: TaskId = 500_000
 const unused: TaskId = 500_001
 
 // What the other tasks are doing. `all_expired` leaves one task active, so that it can end the
-// round.
-type Crowd = all_asleep | all_active | all_expired
+// round. `all_children` were forked by the current task.
+type Crowd = all_asleep | all_active | all_expired | all_children
 
 type Call =
   | read
@@ -63,7 +63,12 @@ fn with_crowd(crowd: Crowd, starvation_limit: Int) -> Scheduler {
   _ = scheduler.advance(1000)
   for id in 0..count {
     if u32(id) == sleeper or u32(id) == unused { continue }
-    scheduler.spawn(u32(id))
+    if crowd is :all_children and id > 0 {
+      scheduler.fork(u32(id))
+    } else {
+      scheduler.spawn(u32(id))
+    }
+
     if crowd is :all_asleep { scheduler.sleep(:event) }
   }
 
