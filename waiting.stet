@@ -179,7 +179,8 @@ proof fn no_call_puts_off_a_turn(
   require before.is_valid(), after.is_valid(), after.follows(before)
   require before.is_runnable(id),
     not after.has_served(id, before),
-    before.ticks_left() <= most_ticks
+    before.ticks_left() <= most_ticks,
+    (before.round.limit else 0) <= largest_limit
 
   claim after.is_runnable(id)
   claim after.turn_deadline(id, most_ticks, largest_limit)
