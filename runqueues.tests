@@ -188,8 +188,11 @@ test "a task that joins in the middle of a round starves it within two limits" {
   scheduler.exit()
   _ = scheduler.advance(10)
   scheduler.spawn(3, -20)
-  _ = scheduler.advance(3)
-  expect scheduler.now == 22 and scheduler.is_starving()
+
+  // Task 2 joined while task 1 was being timed from 0, so the two limits count from then.
+  (ticks, is_starving) = each((1, false), (2, true), (3, true))
+  _ = scheduler.advance(ticks)
+  expect scheduler.now == 19 + ticks and scheduler.is_starving() == is_starving
 }
 
 test "being chosen and then preempted at once doesn't end a task's wait" {

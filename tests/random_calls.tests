@@ -163,6 +163,7 @@ test "a round is starving once a task has waited more than two limits in it" (se
     make(call, edit scheduler)
     make_plainly(call, edit model)
     add_waits(edit waited, before, scheduler)
+    expect scheduler.is_starving() == model.is_starving
     if model.round_limit is some(limit) {
       expect scheduler.is_starving() or waited.all(ticks => ticks <= 2 * limit)
     } else {
