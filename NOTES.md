@@ -16,9 +16,7 @@
 ## Other rules that a user would notice
 - A task's priority is worked out when it's queued: at its start, its wakeup or the end of its slice.
 - Only a strictly more urgent task preempts. The preempted one resumes ahead of its equals.
-- A round's limit is set as its first tick begins, from the tasks that can run then. If there are more
-  than `tasks_per_limit`, it's `starvation_limit` scaled up in proportion and rounded down. Idle ticks
-  belong to no round, and `advance(0)` begins no tick. A limit beyond the clock's range is never reached.
+- A round's limit is rounded down. An idle tick doesn't set it, and nor does `advance(0)`.
 - A task that's spawned in a starving round starts in the expired array.
 - A round starves when its first expired task has waited past the round's limit. Until one expires,
   the last active task in line is timed against that limit. When that task has a turn, the timing
@@ -30,9 +28,8 @@
 - A child inherits its parent's nice value and bonus, and the parent keeps the processor.
 - A fork with nothing running is refused as `nothing_running`, even if the child's id is bad too.
 - A fork with one tick left starts the child in the expired array, however interactive it is.
-- A forked task that exits gives what's left of its slice, first or not, to its parent, up to the
-  parent's full slice. The parent's place in line, priority and bonus don't change. An expired parent
-  gets nothing, and nor does a task that has the id of a parent that has exited.
+- A child's ticks go back to its parent whether or not they're from its first slice. A spawned task's
+  are dropped, and so are an orphan's, even if it has a grandparent.
 - A task's nice value never changes, and only the current task can exit.
 - A scripted task needs the processor to sleep, fork or exit. If its slice ends on the last tick of a
   `run` step, it takes the next step in its next turn.

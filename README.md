@@ -68,7 +68,7 @@ wakeup or a fork with an exit took 15 to 20 ns with ten tasks or a thousand, and
 with a million, whose table is some 50 MB.
 
 ## How it schedules
-The numbers are the defaults, for a tick of 1 ms. `Settings` changes the three that are named here.
+The numbers are the defaults, for a tick of 1 ms. `Settings` changes the four that are named here.
 - **Priority** is the nice value (-20 to 19) less the bonus (-5 to 5), kept within those 40 levels.
   The most urgent task in the active array runs, and equals take turns.
 - **A slice** is 100 ticks at nice 0 (`base_slice`), 200 at nice -20 and 5 at nice 19. A task that
@@ -78,9 +78,15 @@ The numbers are the defaults, for a tick of 1 ms. `Settings` changes the three t
   falls by one for each 100 of running. It's rounded down, so a new task's first tick takes it to -1.
   A disk wait counts half, and can't raise it above 1.
 - **An interactive task,** one with a bonus of 2 or more, gets its next slice in the active array,
-  until the round starves. That happens when an expired task has waited more than 1000 ticks
-  (`starvation_limit`). If none has expired, such a wait at the back of the active array counts too.
+  until the round starves. That happens when an expired task has waited past the round's limit. If
+  none has expired, such a wait at the back of the active array counts too. No task waits more than
+  two limits in a round without starving it.
+- **A round's limit** is 1000 ticks (`starvation_limit`) for up to 5 tasks (`tasks_per_limit`), and
+  grows in proportion beyond that, so it's 6400 for 32. It counts the tasks that can run as the round's
+  first tick begins. Nothing later in the round changes it, so a load that arrives in the middle of a
+  round can still hold up typing in that round.
 - **A fork** gives the child half of what's left of the parent's slice, rounded down.
+- **An exit** gives what's left of a forked task's slice to its parent, up to the parent's full slice.
 
 NOTES.md has the finer points.
 
@@ -88,19 +94,28 @@ NOTES.md has the finer points.
 Of a `Scheduler`, after any series of calls:
 - **A fork creates no tick.** The parent's and the child's ticks for this round add up to exactly what
   the parent had, and no other task's have changed.
+- **An exit creates no tick, and gives ticks only to the task that forked it.** An active or sleeping
+  parent gets what was left, up to its full slice, and keeps its place, priority and bonus. An expired
+  parent gets nothing, and nor does a later task with an exited parent's id. Once 2^64 - 1 tasks have
+  been made, a newer child's ticks may be dropped instead.
 - **Running spends the slice, and sleeping keeps it.** Each tick that a task runs comes out of its
-  slice, and a sleep and a wakeup leave the slice as it was. A task gets a full slice only when it's
+  slice, and a sleep and a wakeup leave the slice as it was. A task gets a new slice only when it's
   spawned, when it has used up its last one, or for the next round if a fork left it nothing. No call
-  changes any other task's slice.
-- **The starvation limit holds.** Once an expired task has waited past it, a task that uses up its
+  but an exit changes any other task's slice.
+- **Each round has one limit,** set by the rule above as its first tick begins. A limit beyond the
+  clock's range is never reached.
+- **The round's limit holds.** Once an expired task has waited past it, a task that uses up its
   slice goes to the expired array. If it was the last active task, the arrays swap instead.
 - **A round doesn't starve early.** Until some task has waited past the limit without a tick, an
   interactive task gets its next slice in the active array, and a spawned task starts there.
+- **Nor does it starve late.** Once any task has waited more than two limits within a round, that round
+  is starving.
 - **Nobody is lost.** Every task that exists and isn't asleep is in one of the arrays, and the
   processor is idle only if there's no such task.
 - **Nobody waits for ever.** A starving round gains no ticks. A task that could run gets a tick, or
-  sleeps or exits, within three times the starvation limit plus four base slices for each task. That
-  counts the most tasks, asleep or not, that exist at once. waiting.stet has the proof.
+  sleeps or exits, within three times the largest limit of the rounds that it waits in, plus four base
+  slices for each task. That counts the most tasks, asleep or not, that exist at once. waiting.stet has
+  the proof.
 - **The most urgent active task runs, and equals take turns.** A task that starts, wakes or gets a new
   slice is queued behind its equals, at the priority that the formula gives it then, and keeps that
   place. A new or woken task preempts only a less urgent one, and a child never preempts its parent.
@@ -125,6 +140,8 @@ Of a scripted run that returns a report:
   priority that come of it. The proofs use the same formulas as the code. Also the exact tick at
   which a wait in the active array makes a round starve. Random calls are compared with a plain
   scheduler.
+- That typing never stops beside up to 255 computations that start with it, and that a shell's commands
+  run at once beside 8.
 - The rest of `scripted`: that tasks follow their steps, that each span names the task that was
   chosen, the wakeup delays and longest waits, and that a run ends and is refused only for an endless
   loop. Random scripts are compared with a run that's made a tick at a time.
