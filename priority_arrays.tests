@@ -2,7 +2,7 @@ fn drain(edit arrays: PriorityArrays) -> List<TaskId> {
   var order = List<TaskId>()
   while arrays.first() is some(task) {
     order.push(task)
-    arrays.remove_first()
+    arrays.remove(task)
   }
 
   order
@@ -21,8 +21,20 @@ test "tasks come out by priority, then by arrival, and expired ones only after a
   expect drain(edit arrays) == [1]
 }
 
+test "a task can be removed from the front, the middle or the back of its queue" {
+  (first, second) = (u32(each(0..4)), u32(each(0..4)))
+  var arrays = PriorityArrays.new()
+  arrays.grow_to(5)
+  for task in 0..4 { arrays.push(u32(task), 7, :active) }
+  arrays.remove(first)
+  arrays.remove(second)
+  arrays.push(4, 7, :active)
+  all: List<TaskId> = [0, 1, 2, 3, 4]
+  expect drain(edit arrays) == all.filter(task => task != first and task != second)
+}
+
 type Few = TaskId where it < 8
-type Step = push(Few, Priority, Array) | remove_first | swap
+type Step = push(Few, Priority, Array) | remove_first | remove(Few) | swap
 data Entry { task: TaskId, priority: Priority, array: Array }
 
 test "the arrays agree with a list that's searched from the start" (steps: List<Step>) {
@@ -35,7 +47,11 @@ test "the arrays agree with a list that's searched from the start" (steps: List<
         model.push(Entry { task, priority, array })
       }
       :remove_first => if arrays.first() is some(task) {
-        arrays.remove_first()
+        arrays.remove(task)
+        model.retain(entry => entry.task != task)
+      }
+      :remove(task) => {
+        arrays.remove(task)
         model.retain(entry => entry.task != task)
       }
       :swap => {
