@@ -34,7 +34,14 @@ test "a task can be removed from the front, the middle or the back of its queue"
 }
 
 type Few = TaskId where it < 8
-type Step = push(Few, Priority, Array) | remove_first | remove(Few) | swap
+
+type Step =
+  | push(Few, Priority, Array)
+  | remove_first
+  | remove(Few)
+  | move_to_back(Few, Priority)
+  | swap
+
 data Entry { task: TaskId, priority: Priority, array: Array }
 
 test "the arrays agree with a list that's searched from the start" (steps: List<Step>) {
@@ -54,6 +61,13 @@ test "the arrays agree with a list that's searched from the start" (steps: List<
         arrays.remove(task)
         model.retain(entry => entry.task != task)
       }
+      :move_to_back(task, priority) => {
+        arrays.move_to_back(task, priority)
+        if model.find_where(entry => entry.task == task) is some(at) {
+          entry = model.remove(at)
+          model.push(Entry { ..entry, priority })
+        }
+      }
       :swap => {
         arrays.swap()
         for edit entry in model {
@@ -64,8 +78,11 @@ test "the arrays agree with a list that's searched from the start" (steps: List<
 
     active = model.filter(entry => entry.array is :active)
     expect arrays.first() == active.min_by(entry => entry.priority)?.task
-    expect arrays.last() == active.sorted_by(entry => entry.priority).last()?.task
-    expect arrays.is_empty(:expired) == (active.size == model.size)
+    var rest = copy arrays
+    expect drain(edit rest) == active.sorted_by(entry => entry.priority).map(entry => entry.task)
+    expired = model.filter(entry => entry.array is :expired)
+    expect arrays.first(:expired) == expired.min_by(entry => entry.priority)?.task
+    expect arrays.is_empty(:expired) == expired.is_empty()
     for task in 0..=8 {
       expect arrays.array_of(u32(task)) == model.first_where(entry => entry.task == task)?.array
     }

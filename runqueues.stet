@@ -49,25 +49,15 @@ type Task {
   // A younger task never has a lower one.
   serial: u64 = 0,
   // When it last ran for a tick or became able to run.
-  ready_since: ProofOnly<Ticks> = proof_only(0),
+  ready_since: Ticks = 0,
 }
 
-// A task that hasn't had the processor since the given time.
-type Wait { task: TaskId, since: Ticks }
-
-// A round's limit, and the waits that are timed against it. One that has made the round starve is
-// kept until the round ends.
 type Round {
+  began_at: Ticks = 0,
   // This is set as the first tick begins.
   limit: Ticks? = none,
-  // The wait of the first task to expire.
-  expired_wait: Wait? = none,
-  // The wait of a task that was at the back of the active array, which can starve too.
-  active_wait: Wait? = none,
-  // The longest that an active task can have waited before active_wait began, or before now if
-  // there's none. It isn't needed once expired_wait is the only wait.
-  earlier_wait: Ticks = 0,
-  began_at: ProofOnly<Ticks> = proof_only(0),
+  // This stays set until the round ends, whatever becomes of the task that waited.
+  is_starving: Bool = false,
 }
 
 // The running task stays at the front of its queue. So a more urgent task preempts it just by
@@ -80,6 +70,8 @@ pub type Scheduler {
   runnable_count: Size = 0,
   last_serial: u64 = 0,
   arrays: PriorityArrays,
+  // The same tasks again, all at one priority, so that each array's longest wait is at its front.
+  waits: PriorityArrays,
 }
   claim every pub method {
     if (old self).is_valid() { @is_valid() and @has_dated_waits(old self) }
@@ -88,7 +80,9 @@ pub type Scheduler {
     if (old self).is_valid() and not (old self).starves_someone_by(@now) { not @is_starving() }
   }
   claim every pub method {
-    if (old self).is_valid() { @has_kept_one_limit(old self) }
+    if (old self).is_valid() {
+      @has_kept_one_limit(old self) and @has_starved_on_time(old self)
+    }
   }
   claim every pub method {
     if (old self).is_valid() { @has_kept_the_parents(old self) }
@@ -105,7 +99,7 @@ pub fn Scheduler.new(capacity: Capacity, settings: Settings = Settings {}) -> Sc
   claim result.is_valid() and result.settings == settings and result.now == 0
   claim result.tasks.size == capacity and every id: TaskId { not result.has(id) }
 
-  var scheduler = Scheduler { settings, arrays: PriorityArrays.new() }
+  var scheduler = Scheduler { settings, arrays: PriorityArrays.new(), waits: PriorityArrays.new() }
   scheduler.grow_to(capacity)
   scheduler
 }
@@ -117,6 +111,7 @@ pub fn Scheduler.grow_to(edit self, capacity: Capacity) {
 
   @tasks.grow_to(capacity, Task {})
   @arrays.grow_to(capacity)
+  @waits.grow_to(capacity)
 }
 
 // The task that has the processor, or none if it's idle.
@@ -154,15 +149,7 @@ pub fn Scheduler.has(self, id: TaskId) -> Bool {
 
 // Whether a task has been found to wait past this round's starvation limit. If so, the active
 // array gets no new slices for the rest of the round, so the round has to end.
-pub fn Scheduler.is_starving(self) -> Bool {
-  limit = @round.limit else return false
-  active_wait = @now - (@round.active_wait?.since else @now)
-  expired = @round.expired_wait else return active_wait > limit
-
-  // Once a task has expired, the active ones may wait two limits in all. Doubling could overflow.
-  @now - expired.since > limit
-    or (active_wait > limit and active_wait - limit > limit - @round.earlier_wait)
-}
+pub fn Scheduler.is_starving(self) -> Bool { @round.is_starving }
 
 // Adds a task, with a full slice and a bonus of 0. In a starving round, it waits for the next one.
 pub fn Scheduler.spawn(edit self, id: TaskId, nice: Nice = 0) fails Refusal {
@@ -249,7 +236,6 @@ pub fn Scheduler.exit(edit self) fails Refusal {
   }
 
   id = @current() else fail :nothing_running
-  @stop_timing(id)
   if @parent_of(id) is some(parent) {
     // An expired parent has no room, since its next slice is full already.
     room = @settings.full_slice(@tasks[parent].nice) - @tasks[parent].slice
@@ -257,8 +243,7 @@ pub fn Scheduler.exit(edit self) fails Refusal {
   }
 
   @tasks[id].state = :unused
-  @runnable_count -= 1
-  @arrays.remove(id)
+  @dequeue(id)
   @swap_if_spent()
 }
 
@@ -280,11 +265,9 @@ pub fn Scheduler.sleep(edit self, reason: Reason) fails Refusal {
   }
 
   id = @current() else fail :nothing_running
-  @stop_timing(id)
   @tasks[id].state = :asleep(reason)
   @tasks[id].slept_at = @now
-  @runnable_count -= 1
-  @arrays.remove(id)
+  @dequeue(id)
   @swap_if_spent()
 }
 
@@ -318,7 +301,6 @@ pub fn Scheduler.wake(edit self, id: TaskId) -> Bool {
   :asleep(reason) = task.state else return false
   task.credit = @settings.credit_after_sleep(task.credit, @now - task.slept_at, reason)
   task.state = :runnable
-  @runnable_count += 1
   @enqueue(id, :active)
   true
 }
@@ -355,36 +337,25 @@ pub fn Scheduler.advance(edit self, most: Ticks) -> Ticks {
 
   id = @current() else {
     @now += most
-    @round.began_at = proof_only(@now)
+    @round.began_at = @now
     return most
   }
 
   if most == 0 { return 0 }
-  @begin_tick(running: id)
+  if @round.limit is none { @round.limit = @settings.limit_for(@runnable_count) }
   edit task = @tasks[id]
   ran = min(most, task.slice)
   task.slice -= ran
   task.credit = policy.credit_after_running(task.credit, ran)
   @now += ran
-  task.ready_since = proof_only(@now)
-  spec starves = @is_starving()
-  prove if before.is_valid() and starves { before.starves_someone_by(@now) }
-  prove if before.is_valid() and before.is_starving() { starves }
-  prove if before.is_valid() and not starves { @is_timing_the_expired() }
-  prove if before.is_valid() and not starves { @is_timing_the_active(served: none) }
-  if task.slice == 0 {
-    @arrays.remove(id)
-    @give_new_slice(id, may_stay_active: @settings.is_interactive(task.credit))
-    prove @arrays.only_moved(id, before.arrays)
-    prove if before.is_valid() { @is_starving() == starves }
-    prove if before.is_valid() and not starves { @is_timing_the_expired() }
-    prove if before.is_valid() and not starves { @is_timing_the_active(served: none) }
-    prove if @array_of(id) == :expired { @arrays.is_empty(:active) == before.is_last_active(id) }
-    prove if before.is_valid() {
-      (@array_of(id) == :active)
-        == (@settings.is_interactive(@task(id).credit) and not @is_starving())
-    }
-
+  if task.slice > 0 {
+    task.ready_since = @now
+    @waits.move_to_back(id, 0)
+    @check_waits()
+  } else {
+    @dequeue(id)
+    @check_waits()
+    @give_new_slice(id, may_stay_active: @settings.is_interactive(@tasks[id].credit))
     @swap_if_spent()
   }
 
@@ -401,7 +372,6 @@ fn Scheduler.add_task(edit self, id: TaskId, task: Task) {
   // drops ticks, where wrapping could give them to a stranger.
   @last_serial = @last_serial.saturating_add(1)
   @tasks[id] = Task { ..task, serial: @last_serial }
-  @runnable_count += 1
 }
 
 // The task that forked this one, unless it has exited.
@@ -413,63 +383,49 @@ fn Scheduler.parent_of(self, id: TaskId) -> TaskId? {
 
 fn Scheduler.give_new_slice(edit self, id: TaskId, may_stay_active: Bool) {
   @tasks[id].slice = @settings.full_slice(@tasks[id].nice)
-  if @is_starving() {
-    @enqueue(id, :expired)
-  } else if may_stay_active {
-    @enqueue(id, :active)
-  } else {
-    if @arrays.is_empty(:expired) { @round.expired_wait = Wait { task: id, since: @now } }
-    @enqueue(id, :expired)
-  }
+  @enqueue(id, if may_stay_active and not @is_starving() { :active } else { :expired })
 }
 
+// Puts a task behind its equals, and begins its wait.
 fn Scheduler.enqueue(edit self, id: TaskId, array: Array) {
-  @tasks[id].ready_since = proof_only(@now)
+  @tasks[id].ready_since = @now
+  @runnable_count += 1
   @arrays.push(id, @settings.priority(@tasks[id].nice, @tasks[id].credit), array)
+  @waits.push(id, 0, array)
+}
+
+fn Scheduler.dequeue(edit self, id: TaskId) {
+  @runnable_count -= 1
+  @arrays.remove(id)
+  @waits.remove(id)
 }
 
 fn Scheduler.swap_if_spent(edit self) {
   if @arrays.is_empty(:active) {
     @arrays.swap()
-    @round = Round { began_at: proof_only(@now) }
+    @waits.swap()
+    @round = Round { began_at: @now }
   }
 }
 
-// Sees that the round has a limit, and that a wait is being timed unless the running task is alone.
-// The last in line has its turn after all the others, so its wait stands for theirs.
-fn Scheduler.begin_tick(edit self, running: TaskId) {
-  spec before = old self
+// Starves the round if a task has waited too long. While any task is expired, its wait bounds the
+// round, so the active ones may wait two limits.
+fn Scheduler.check_waits(edit self) {
+  limit = @round.limit else return
 
-  claim identical(self, Scheduler { ..before, round: @round })
-  claim @round.began_at == before.round.began_at
-    and @round.expired_wait == before.round.expired_wait
-  claim @round.limit is some(limit) and limit == before.round_limit()
-  claim if before.is_valid() and before.current() == running {
-    @is_starving() == before.is_starving()
-      and (@round.active_wait?.since else 0) <= @now
-      and (@is_starving() or @is_timing_the_active(served: running))
-      and (@round.active_wait is not none
-        or @round.expired_wait is not none
-        or @is_last_active(running))
-  }
-
-  if @round.limit is none { @round.limit = @settings.limit_for(@runnable_count) }
-  @stop_timing(running)
-  if @round.active_wait is not none or @round.expired_wait is not none { return }
-  if @arrays.last() is some(last) and last != running {
-    @round.active_wait = Wait { task: last, since: @now }
-  } else {
-    @round.earlier_wait = 0
+  // No wait is longer than the round, so most ticks needn't look at any.
+  if @is_starving() or @now - @round.began_at <= limit { return }
+  active = @longest_wait(:active) else 0
+  @round.is_starving = match @longest_wait(:expired) {
+    none => active > limit
+    some(expired) => expired > limit or active - limit > limit  // Doubling could overflow.
   }
 }
 
-// Notes that a task is having its turn. If it was being timed, then any task that's still waiting
-// in the active array has joined since that timing began.
-fn Scheduler.stop_timing(edit self, id: TaskId) {
-  if @round.active_wait is some(wait) and wait.task == id and not @is_starving() {
-    @round.earlier_wait = @now - wait.since
-    @round.active_wait = none
-  }
+// The longest that a task in an array has waited in this round, or none if the array is empty.
+fn Scheduler.longest_wait(self, array: Array) -> Int? {
+  id = try @waits.first(array)
+  @now - max(@tasks[id].ready_since, @round.began_at)
 }
 
 // The claims above are written in these terms, which are never compiled.
@@ -491,54 +447,36 @@ pub spec fn Scheduler.is_valid(self) -> Bool {
     and (every id: TaskId { @task(id).serial <= @last_serial })
     and @runnable_count == @tasks.count(task => task.state is :runnable)
     and @round.began_at <= @now
-    and (if @round.limit is none {
-      @round.began_at == @now and @round.active_wait is none and @round.earlier_wait == 0
+    and (if @round.limit is none { @round.began_at == @now and not @is_starving() })
+    and @has_waits_in_order()
+    and (every id: TaskId {
+      if @expired_at(id) is some(since) {
+        @round.began_at <= since and (@is_starving() or @now - since <= @round_limit())
+      }
     })
-    and (@round.active_wait?.since else 0) <= @now
-    and (@round.expired_wait?.since else 0) <= @now
-    and (@is_starving() or (@is_timing_the_expired() and @is_timing_the_active(served: none)))
     and @has_noticed_every_wait()
-    and if @arrays.is_empty(:active) { @arrays.is_empty(:expired) and @is_at_start_of_round() }
+    and if @arrays.is_empty(:active) { @is_at_start_of_round() }
 }
 
 spec fn Scheduler.is_at_start_of_round(self) -> Bool {
-  @round.limit is none and @round.expired_wait is none
+  @round.limit is none and @arrays.is_empty(:expired)
 }
 
-// expired_wait is a real wait, and the longest in the expired array.
-spec fn Scheduler.is_timing_the_expired(self) -> Bool {
-  wait = @round.expired_wait else return @arrays.is_empty(:expired)
-  @expired_at(wait.task) == wait.since and @round.began_at <= wait.since and every id: TaskId {
-    if @expired_at(id) is some(since) { wait.since <= since }
-  }
-}
-
-// active_wait is no longer than its own task's wait, and no shorter than that of any task behind
-// it. With earlier_wait, it covers those ahead too. A task that's being served has no wait.
-spec fn Scheduler.is_timing_the_active(self, served: TaskId?) -> Bool {
-  limit = @round_limit()
-  first_expiry = @round.expired_wait?.since else @now
-  has_stopped = @round.active_wait is none and @round.expired_wait is not none
-  earliest = if has_stopped {
-    first_expiry - limit
-  } else {
-    (@round.active_wait?.since else @now) - @round.earlier_wait
-  }
-
-  (has_stopped or @round.earlier_wait <= limit)
+// `waits` has the tasks of each array in the order that their waits began.
+spec fn Scheduler.has_waits_in_order(self) -> Bool {
+  @waits.capacity() == @tasks.size
+    and (every id: TaskId { @waits.array_of(id) == @array_of(id) })
     and (every id: TaskId {
-      if @array_of(id) == :active and served != id { earliest <= @wait_began_at(id) }
+      if @waits.array_of(id) is not none { @waits.ticket(id).priority == 0 }
     })
-    and if @round.active_wait is some(wait) {
-      @array_of(wait.task) == :active
-        and served != wait.task
-        and @wait_began_at(wait.task) <= wait.since
-        and first_expiry - wait.since <= limit
-        and every id: TaskId {
-          if @array_of(id) == :active and @arrays.is_ahead(wait.task, id) {
-            wait.since <= @wait_began_at(id)
-          }
+    and every a: TaskId {
+      every b: TaskId {
+        if @waits.array_of(a) is not none
+            and @waits.array_of(a) == @waits.array_of(b)
+            and @waits.is_ahead(a, b) {
+          @task(a).ready_since <= @task(b).ready_since
         }
+      }
     }
 }
 
@@ -640,8 +578,7 @@ pub spec fn Scheduler.has_charged_the_time(self, before: Scheduler) -> Bool {
 spec fn Scheduler.may_stay_active(self, id: TaskId, before: Scheduler) -> Bool {
   // A swap ends the starving, so the last active task goes by the wait from before it.
   is_starving = if before.is_last_active(id) {
-    before.is_starving()
-      or (before.round.expired_wait is some(wait) and @now - wait.since > before.round_limit())
+    before.is_starving() or before.is_anyone_overdue_at(@now)
   } else {
     @is_starving()
   }
@@ -663,6 +600,24 @@ spec fn Scheduler.has_kept_one_limit(self, before: Scheduler) -> Bool {
   @round.limit is some(limit) and limit == before.round_limit()
 }
 
+// Only a tick starves a round, and it then starves until it ends.
+spec fn Scheduler.has_starved_on_time(self, before: Scheduler) -> Bool {
+  if @round.limit is none { return not @is_starving() }
+  @is_starving()
+    == (before.is_starving() or (@now > before.now and before.is_anyone_overdue_at(@now)))
+}
+
+// Whether a task will have waited too long in this round, if the current one keeps the processor
+// until the given time.
+spec fn Scheduler.is_anyone_overdue_at(self, time: Int) -> Bool {
+  any id: TaskId {
+    limits = if @array_of(id) == :active and not @arrays.is_empty(:expired) { 2 } else { 1 }
+    @array_of(id) is not none
+      and @current() != id
+      and time - @wait_began_at(id) > limits * @round_limit()
+  }
+}
+
 // The priority that a task would get if it were queued now.
 pub spec fn Scheduler.earned_priority(self, id: TaskId) -> Int {
   @settings.priority(@task(id).nice, @task(id).credit)
@@ -670,13 +625,7 @@ pub spec fn Scheduler.earned_priority(self, id: TaskId) -> Int {
 
 // Whether a task is queued at the priority that it has earned, behind all of its equals.
 pub spec fn Scheduler.is_at_back(self, id: TaskId) -> Bool {
-  @arrays.ticket(id).priority == @earned_priority(id) and every other: TaskId {
-    if other != id
-        and @array_of(other) == @array_of(id)
-        and @arrays.ticket(other).priority == @earned_priority(id) {
-      @arrays.is_ahead(other, id)
-    }
-  }
+  @arrays.is_at_back(id, @earned_priority(id))
 }
 
 // A task that starts or wakes takes the processor only from a strictly less urgent one.

@@ -164,7 +164,7 @@ test "an interactive task can't starve one that's still in the active array" {
   expect not scheduler.is_starving()
 }
 
-test "a task that arrives behind the timed one is timed from that one's turn" {
+test "a task that arrives behind a waiting one is timed from its own arrival" {
   var scheduler = with_rested_task(brisk)
   scheduler.spawn(1, 10)
   expect scheduler.wake(0)
@@ -172,9 +172,9 @@ test "a task that arrives behind the timed one is timed from that one's turn" {
   scheduler.spawn(2, 19)
   _ = scheduler.run_slices(1)
 
-  // Task 1 has a tick, 10 after task 2 arrived, and then task 0 runs until 30 more have passed.
+  // Task 1 has a tick, 10 after task 2 arrived, and then task 0 runs until 30 have passed in all.
   scheduler.nap(1, :event)
-  expect scheduler.advance(10) == 10 and scheduler.run_slices(1) == [(0, 10)]
+  expect scheduler.run_slices(1) == [(0, 10)]
   expect scheduler.advance(9) == 9 and not scheduler.is_starving()
   scheduler.tick()
   expect scheduler.is_starving() and scheduler.current() == 1
@@ -186,13 +186,11 @@ test "a task that joins in the middle of a round starves it within two limits" {
   scheduler.spawn(2)
   _ = scheduler.advance(8)
   scheduler.exit()
-  _ = scheduler.advance(10)
-  scheduler.spawn(3, -20)
 
-  // Task 2 joined while task 1 was being timed from 0, so the two limits count from then.
-  (ticks, is_starving) = each((1, false), (2, true), (3, true))
+  // Task 2 joined at 1, and nobody has expired, so one limit is enough.
+  (ticks, is_starving) = each((2, false), (3, true), (10, true))
   _ = scheduler.advance(ticks)
-  expect scheduler.now == 19 + ticks and scheduler.is_starving() == is_starving
+  expect scheduler.now == 9 + ticks and scheduler.is_starving() == is_starving
 }
 
 test "being chosen and then preempted at once doesn't end a task's wait" {

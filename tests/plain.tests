@@ -9,7 +9,9 @@ pub data PlainTask {
   credit: Int,
   slice: Int = 0,
   priority: Int = 0,
-  expired_at: Int? = none,
+  is_expired: Bool = false,
+  // The ticks that it has waited in this round, since it last ran or became able to.
+  waited: Int = 0,
   sleep: (Int, Reason)? = none,
   parent: Int? = none,
 }
@@ -18,17 +20,14 @@ pub data PlainScheduler {
   settings: Settings,
   now: Int = 0,
   round_limit: Int? = none,
-  // The active tasks that have had no turn since timed_from.
-  timed: List<Int> = [],
-  timed_from: Int = 0,
-  // When the timing before that one began. No active task has been waiting for longer.
-  last_timed_from: Int = 0,
   is_starving: Bool = false,
   // In the order in which they were last queued.
   tasks: List<PlainTask> = [],
 }
 
-pub fn PlainTask.is_active(self) -> Bool { @expired_at is none and @sleep is none }
+pub fn PlainTask.can_run(self) -> Bool { @sleep is none }
+
+pub fn PlainTask.is_active(self) -> Bool { @can_run() and not @is_expired }
 
 fn PlainTask.full_slice(self, settings: Settings) -> Int {
   (settings.base_slice * (20 - @nice) + 19) / 20
@@ -59,11 +58,10 @@ pub fn PlainScheduler.fork(edit self, id: Int) {
 }
 
 pub fn PlainScheduler.exit(edit self) {
-  @note_turn()
   gone = @tasks.remove(@position_of_current())
   for edit task in @tasks {
     if task.parent == gone.id { task.parent = none }
-    if task.id == gone.parent and task.expired_at is none {
+    if task.id == gone.parent and not task.is_expired {
       task.slice = min(task.slice + gone.slice, task.full_slice(@settings))
     }
   }
@@ -72,7 +70,6 @@ pub fn PlainScheduler.exit(edit self) {
 }
 
 pub fn PlainScheduler.sleep(edit self, reason: Reason) {
-  @note_turn()
   at = @position_of_current()
   @tasks[at].sleep = (@now, reason)
   @end_round_if_over()
@@ -100,10 +97,8 @@ pub fn PlainScheduler.wake(edit self, id: Int) -> Bool {
 pub fn PlainScheduler.tick(edit self) -> Bool {
   limit = @round_limit else @limit_for_the_load()
   @round_limit = limit
-  @time_the_waits()
   @now += 1
-  if @timed.is_empty() { @forget_the_timings() }
-  if @longest_timed_wait() > limit or @now - @last_timed_from > 2 * limit { @is_starving = true }
+  @add_to_the_waits(limit)
   var has_ended = false
   if @current() is not none {
     at = @position_of_current()
@@ -121,32 +116,18 @@ pub fn PlainScheduler.tick(edit self) -> Bool {
 }
 
 fn PlainScheduler.limit_for_the_load(self) -> Int {
-  load = max(@tasks.count(task => task.sleep is none), @settings.tasks_per_limit)
+  load = max(@tasks.count(task => task.can_run()), @settings.tasks_per_limit)
   @settings.starvation_limit * load / @settings.tasks_per_limit
 }
 
-fn PlainScheduler.note_turn(edit self) {
+fn PlainScheduler.add_to_the_waits(edit self, limit: Int) {
   running = @current()
-  @timed.retain(id => id != running)
-}
-
-// When all the timed tasks have had a turn, starts again with those that are waiting now.
-fn PlainScheduler.time_the_waits(edit self) {
-  @note_turn()
-  if not @timed.is_empty() { return }
-  @timed = @tasks.filter(task => task.is_active() and task.id != @current()).map(task => task.id)
-  @last_timed_from = @timed_from
-  @timed_from = @now
-}
-
-fn PlainScheduler.forget_the_timings(edit self) {
-  @timed_from = @now
-  @last_timed_from = @now
-}
-
-fn PlainScheduler.longest_timed_wait(self) -> Int {
-  if @tasks.filter_map(task => task.expired_at).min() is some(first) { return @now - first }
-  if @timed.is_empty() { 0 } else { @now - @timed_from }
+  is_any_expired = @tasks.any(task => task.can_run() and task.is_expired)
+  for edit task in @tasks {
+    task.waited = if task.can_run() and task.id != running { task.waited + 1 } else { 0 }
+    allowed = if task.is_active() and is_any_expired { 2 * limit } else { limit }
+    if task.waited > allowed { @is_starving = true }
+  }
 }
 
 fn PlainScheduler.position_of_current(self) -> Int {
@@ -155,17 +136,21 @@ fn PlainScheduler.position_of_current(self) -> Int {
 
 fn PlainScheduler.renew(edit self, task: PlainTask, expires: Bool) {
   slice = task.full_slice(@settings)
-  @queue(PlainTask { ..task, slice, expired_at: if expires { @now } else { none } })
+  @queue(PlainTask { ..task, slice, is_expired: expires })
 }
 
 fn PlainScheduler.queue(edit self, task: PlainTask) {
-  @tasks.push(PlainTask { ..task, priority: max(0, min(39, 20 + task.nice - @bonus(task))) })
+  priority = max(0, min(39, 20 + task.nice - @bonus(task)))
+  @tasks.push(PlainTask { ..task, priority, waited: 0 })
 }
 
 fn PlainScheduler.end_round_if_over(edit self) {
   if @current() is not none { return }
-  for edit task in @tasks { task.expired_at = none }
+  for edit task in @tasks {
+    task.is_expired = false
+    task.waited = 0
+  }
+
   @is_starving = false
   @round_limit = none
-  @forget_the_timings()
 }

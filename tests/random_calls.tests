@@ -80,9 +80,9 @@ test "the scheduler agrees with a plain one" (seed: u32) {
     for task in model.tasks {
       id = u32(task.id)
       expect scheduler.bonus(id) == model.bonus(task)
-      expect scheduler.slice_left(id) == if task.expired_at is none { task.slice } else { 0 }
+      expect scheduler.slice_left(id) == if task.is_expired { 0 } else { task.slice }
       expect (scheduler.array_of(id) == :active) == task.is_active()
-      expect (scheduler.array_of(id) == :expired) == (task.expired_at is not none)
+      expect (scheduler.array_of(id) == :expired) == task.is_expired
     }
   }
 }
