@@ -23,13 +23,18 @@ pub type Ticks = policy.Ticks
 pub type Capacity = Int where 0 <= it <= 1 << 32
 
 // A call that's refused changes nothing.
-pub type Refusal = id_out_of_range(TaskId) | id_in_use(TaskId) | nothing_running
+pub type Refusal =
+  | id_out_of_range(TaskId)
+  | id_in_use(TaskId)
+  | no_such_task(TaskId)
+  | nothing_running
 
 Refusal is Shown {
   fn text(self) -> Text {
     match self {
       :id_out_of_range(id) => "task {id} is beyond the scheduler's capacity"
       :id_in_use(id) => "task {id} already exists"
+      :no_such_task(id) => "task {id} doesn't exist"
       :nothing_running => "no task is running"
     }
   }
@@ -217,33 +222,38 @@ pub fn Scheduler.fork(edit self, child: TaskId) fails Refusal {
   if share > 0 { @enqueue(child, :active) } else { @give_new_slice(child, may_stay_active: false) }
 }
 
-// Ends the current task, and frees its id. What's left of its slice goes to the task that forked
-// it, up to that one's full slice.
+// Ends the current task, as `kill` does.
 pub fn Scheduler.exit(edit self) fails Refusal {
   spec before = old self
 
   claim never allocates
   claim succeeds == (before.current() is not none)
   claim if fails { identical(self, before) }
-  claim if before.is_valid() and before.current() is some(id) {
-    not @has(id) and every other: TaskId {
-      if before.parent_of(id) == other and before.array_of(other) != :expired {
-        @has_given_ticks(other, before.slice_left(id), before)
-      } else {
-        other == id or @has_left_alone(other, before, ends_round: before.is_last_active(id))
-      }
-    }
-  }
+  claim if before.is_valid() and before.current() is some(id) { @has_ended(id, before) }
 
   id = @current() else fail :nothing_running
+  @kill(id)
+}
+
+// Ends a task, wherever it is, and frees its id. What's left of its slice goes to the task that
+// forked it, up to that one's full slice.
+pub fn Scheduler.kill(edit self, id: TaskId) fails Refusal {
+  spec before = old self
+
+  claim never allocates
+  claim succeeds == before.has(id)
+  claim if fails { identical(self, before) }
+  claim if succeeds and before.is_valid() { @has_ended(id, before) }
+
+  @check_exists(id)
   if @parent_of(id) is some(parent) {
     // An expired parent has no room, since its next slice is full already.
     room = @settings.full_slice(@tasks[parent].nice) - @tasks[parent].slice
-    @tasks[parent].slice += min(@tasks[id].slice, room)
+    @tasks[parent].slice += min(@slice_left(id), room)
   }
 
+  if @array_of(id) is not none { @dequeue(id) }
   @tasks[id].state = :unused
-  @dequeue(id)
   @swap_if_spent()
 }
 
@@ -367,6 +377,10 @@ fn Scheduler.check_unused(self, id: TaskId) fails Refusal {
   if @has(id) { fail :id_in_use(id) }
 }
 
+fn Scheduler.check_exists(self, id: TaskId) fails Refusal {
+  if not @has(id) { fail :no_such_task(id) }
+}
+
 fn Scheduler.add_task(edit self, id: TaskId, task: Task) {
   // If the serials ever ran out, tasks that tied wouldn't count as parent and child. That only
   // drops ticks, where wrapping could give them to a stranger.
@@ -374,7 +388,7 @@ fn Scheduler.add_task(edit self, id: TaskId, task: Task) {
   @tasks[id] = Task { ..task, serial: @last_serial }
 }
 
-// The task that forked this one, unless it has exited.
+// The task that forked this one, unless it has ended.
 fn Scheduler.parent_of(self, id: TaskId) -> TaskId? {
   child = try @tasks.get(id)
   parent = try child.forked_by
@@ -531,6 +545,17 @@ pub spec fn Scheduler.has_changed_only(
   every other: TaskId { other == id or @has_left_alone(other, before, ends_round) }
 }
 
+// Whether a task is gone, and has given what it had left to its parent and to nobody else.
+spec fn Scheduler.has_ended(self, id: TaskId, before: Scheduler) -> Bool {
+  not @has(id) and every other: TaskId {
+    if before.parent_of(id) == other and before.array_of(other) != :expired {
+      @has_given_ticks(other, before.slice_left(id), before)
+    } else {
+      other == id or @has_left_alone(other, before, ends_round: before.is_last_active(id))
+    }
+  }
+}
+
 // Whether a task has gained some ticks, up to its full slice, and is otherwise just as it was.
 spec fn Scheduler.has_given_ticks(self, id: TaskId, ticks: Int, before: Scheduler) -> Bool {
   @slice_left(id) == min(before.slice_left(id) + ticks, before.full_slice(id))
@@ -539,7 +564,7 @@ spec fn Scheduler.has_given_ticks(self, id: TaskId, ticks: Int, before: Schedule
     and @arrays.ticket(id) == before.arrays.ticket(id)
 }
 
-// A task has the same parent until that one exits, and none from then on, whoever gets the id.
+// A task has the same parent until that one ends, and none from then on, whoever gets the id.
 spec fn Scheduler.has_kept_the_parents(self, before: Scheduler) -> Bool {
   every id: TaskId {
     if before.has(id) and @has(id) {

@@ -70,6 +70,7 @@ test "a bad id is refused, and so is an exit with nothing running" {
 test "a refusal says what was wrong" {
   expect Refusal.id_out_of_range(8).text() == "task 8 is beyond the scheduler's capacity"
   expect Refusal.id_in_use(3).text() == "task 3 already exists"
+  expect Refusal.no_such_task(3).text() == "task 3 doesn't exist"
   expect Refusal.nothing_running.text() == "no task is running"
 }
 
@@ -436,6 +437,103 @@ test "an orphan's ticks don't go to its grandparent" {
   scheduler.exit()
   scheduler.exit()
   expect scheduler.slice_left(0) == 75
+}
+
+test "a killed child gives what's left of its slice to its parent, unless it has expired" {
+  var scheduler = with_tasks([0])
+  scheduler.fork(1)
+  scheduler.fork(2)
+  scheduler.kill(1)
+  expect scheduler.slice_left(0) == 75 and not scheduler.has(1)
+  scheduler.sleep(:event)
+  scheduler.spawn(3)
+  expect scheduler.advance(25) == 25 and scheduler.array_of(2) == :expired
+  scheduler.kill(2)
+  expect scheduler.slice_left(0) == 75
+  expect scheduler.kill(2) fails :no_such_task(2)
+}
+
+test "a killed sleeper gives its ticks too, can't be woken, and frees its id" {
+  var scheduler = with_command()
+  _ = scheduler.advance(10)
+  scheduler.sleep(:disk)
+  scheduler.kill(1)
+  expect scheduler.slice_left(0) == 90 and not scheduler.wake(1) and scheduler.current() is none
+  scheduler.spawn(1)
+  expect scheduler.current() == 1
+}
+
+test "killing the last active task starts a new round" {
+  var scheduler = with_tasks([0, 0])
+  _ = scheduler.run_slices(1)
+  scheduler.kill(1)
+  expect scheduler.run_slices(1) == [(0, 100)]
+}
+
+// Tasks 0, 1 and 2 had slices of 500. The first two have expired, the third was killed, and a new
+// task runs.
+fn with_two_expired() -> Scheduler {
+  var scheduler = with_tasks([19, 19, 19], sluggish)
+  expect scheduler.advance(500) == 500 and scheduler.advance(500) == 500
+  scheduler.spawn(3)
+  scheduler.kill(2)
+  scheduler
+}
+
+test "when the first task to expire is killed, the next one's wait is timed" {
+  var scheduler = with_two_expired()
+  scheduler.kill(0)
+  expect scheduler.tick_until_starving() == 2001
+}
+
+test "killing the tasks behind a waiting one doesn't hide its wait" {
+  var scheduler = with_tasks([0, 5], sluggish)
+  for time in [700, 1400, 2100] {
+    scheduler.spawn(2, 19)
+    _ = scheduler.advance(700)
+    scheduler.kill(2)
+    expect scheduler.now == time and scheduler.is_starving() == (time > 700)
+  }
+}
+
+test "a killed task's wait isn't charged to one that came later" {
+  var scheduler = with_tasks([0, 19], sluggish)
+  _ = scheduler.advance(900)
+  scheduler.spawn(2, 5)
+  scheduler.kill(1)
+  expect scheduler.tick_until_starving() == 900 + 1001
+}
+
+test "a starving round stays so when the task that waited is killed" {
+  var scheduler = with_two_expired()
+  expect scheduler.tick_until_starving() == 1501
+  scheduler.kill(0)
+  scheduler.kill(1)
+  scheduler.tick()
+  expect scheduler.is_starving()
+}
+
+test "an active task waits two limits while others keep expiring and being killed" {
+  var scheduler = with_tasks([19], Settings { ..brisk, base_slice: 1 })
+  scheduler.spawn(1)
+  scheduler.tick()
+  while not scheduler.is_starving() {
+    id = u32(1 + scheduler.now % 2)
+    if scheduler.has(id) { scheduler.kill(id) }
+    scheduler.spawn(id)
+    scheduler.tick()
+  }
+
+  expect scheduler.now == 61
+}
+
+test "an active wait past one limit starves the round on the first tick with nobody expired" {
+  var scheduler = with_tasks([-10, 19], Settings { base_slice: 600 })
+  expect scheduler.run_slices(1) == [(0, 900)]
+  scheduler.spawn(2)
+  _ = scheduler.advance(200)
+  scheduler.kill(0)
+  expect not scheduler.is_starving() and scheduler.tick_until_starving() == 1101
 }
 
 // If any of these calls walked the tasks, this would take 10^11 steps or more, and run out of time.

@@ -57,11 +57,13 @@ pub fn PlainScheduler.fork(edit self, id: Int) {
   if left == 1 { @renew(child, true) } else { @queue(child) }
 }
 
-pub fn PlainScheduler.exit(edit self) {
-  gone = @tasks.remove(@position_of_current())
+pub fn PlainScheduler.exit(edit self) { @kill(@tasks[@position_of_current()].id) }
+
+pub fn PlainScheduler.kill(edit self, id: Int) {
+  gone = @tasks.remove(@position_of(id))
   for edit task in @tasks {
     if task.parent == gone.id { task.parent = none }
-    if task.id == gone.parent and not task.is_expired {
+    if task.id == gone.parent and not task.is_expired and not gone.is_expired {
       task.slice = min(task.slice + gone.slice, task.full_slice(@settings))
     }
   }
@@ -131,7 +133,11 @@ fn PlainScheduler.add_to_the_waits(edit self, limit: Int) {
 }
 
 fn PlainScheduler.position_of_current(self) -> Int {
-  @tasks.find_where(task => task.id == @current()) else panic("nothing is running")
+  @position_of(@current() else panic("nothing is running"))
+}
+
+fn PlainScheduler.position_of(self, id: Int) -> Int {
+  @tasks.find_where(task => task.id == id) else panic("there's no such task")
 }
 
 fn PlainScheduler.renew(edit self, task: PlainTask, expires: Bool) {

@@ -11,6 +11,7 @@ type Call =
   | spawn(TaskId, Nice)
   | fork(TaskId)
   | exit
+  | kill(TaskId)
   | sleep(Reason)
   | wake(TaskId)
   | advance(Ticks)
@@ -29,12 +30,13 @@ fn random_call(edit rng: random.Rng, scheduler: Scheduler) -> Call {
   id = u32(rng.below(capacity))
   is_busy = scheduler.current() is not none
   nice = if rng.chance(0.5) { 0 } else { rng.below(40) - 20 }
-  match rng.below(12) {
+  match rng.below(13) {
     0 if not scheduler.has(id) => :spawn(id, nice)
     1 | 2 if is_busy and not scheduler.has(id) => :fork(id)
     3 if is_busy and rng.chance(0.5) => :exit
     4 | 5 if is_busy => :sleep(if rng.chance(0.7) { :event } else { :disk })
     6..=8 => :wake(id)
+    9 if scheduler.has(id) and rng.chance(0.5) => :kill(id)
     else => :advance(rng.below(8))
   }
 }
@@ -44,6 +46,7 @@ fn make(call: Call, edit scheduler: Scheduler) {
     :spawn(id, nice) => scheduler.spawn(id, nice)
     :fork(id) => scheduler.fork(id)
     :exit => scheduler.exit()
+    :kill(id) => scheduler.kill(id)
     :sleep(reason) => scheduler.sleep(reason)
     :wake(id) => _ = scheduler.wake(id)
     :advance(most) => _ = scheduler.advance(most)
@@ -55,6 +58,7 @@ fn make_plainly(call: Call, edit model: PlainScheduler) {
     :spawn(id, nice) => model.spawn(id, nice)
     :fork(id) => model.fork(id)
     :exit => model.exit()
+    :kill(id) => model.kill(id)
     :sleep(reason) => model.sleep(reason)
     :wake(id) => _ = model.wake(id)
     :advance(most) => for _ in 0..most {
