@@ -40,11 +40,13 @@ Refusal is Shown {
   }
 }
 
-type State = unused | runnable | asleep(Reason)
+type State = unused | awake | asleep(Reason)
 
 // An expired task's slice is the one that it will have in the next round.
 type Task {
   state: State = :unused,
+  // If it's stopped, the array that it will return to. For a sleeper, that's the active one.
+  stopped_in: Array? = none,
   nice: Nice = 0,
   slice: Ticks = 0,
   credit: Ticks = 0,
@@ -132,6 +134,8 @@ pub fn Scheduler.current(self) -> TaskId? {
     (result is none) == every id: TaskId { not @is_runnable(id) }
   }
 
+  claim if @is_valid() and result is some(id) { not @is_stopped(id) }
+
   @arrays.first()
 }
 
@@ -140,7 +144,7 @@ pub fn Scheduler.array_of(self, id: TaskId) -> Array? { @arrays.array_of(id) }
 
 // What's left of a task's slice in this round, which is nothing if it has expired or doesn't exist.
 pub fn Scheduler.slice_left(self, id: TaskId) -> Ticks {
-  if not @has(id) or @array_of(id) == :expired { 0 } else { @tasks[id].slice }
+  if not @has(id) or @is_expired(id) { 0 } else { @tasks[id].slice }
 }
 
 // A task's bonus, from -5 to 5, or none if it doesn't exist.
@@ -150,6 +154,10 @@ pub fn Scheduler.bonus(self, id: TaskId) -> Int? {
 
 pub fn Scheduler.has(self, id: TaskId) -> Bool {
   id < @tasks.size and @tasks[id].state is not :unused
+}
+
+pub fn Scheduler.is_stopped(self, id: TaskId) -> Bool {
+  @has(id) and @tasks[id].stopped_in is not none
 }
 
 // Whether a task has been found to wait past this round's starvation limit. If so, the active
@@ -176,7 +184,7 @@ pub fn Scheduler.spawn(edit self, id: TaskId, nice: Nice = 0) fails Refusal {
   claim if succeeds { @parent_of(id) is none }
 
   @check_unused(id)
-  @add_task(id, Task { state: :runnable, nice, credit: @settings.credit_for(0) })
+  @add_task(id, Task { state: :awake, nice, credit: @settings.credit_for(0) })
   @give_new_slice(id, may_stay_active: true)
 }
 
@@ -281,8 +289,9 @@ pub fn Scheduler.sleep(edit self, reason: Reason) fails Refusal {
   @swap_if_spent()
 }
 
-// Credits a task for its sleep and puts it in the active array, where it may preempt the current
-// task. Returns false if it wasn't asleep, which is normal when two events race to wake it.
+// Credits a task for its sleep. Unless it's stopped, it goes to the active array, where it may
+// preempt the current task. Returns false if it wasn't asleep, which is normal when two events race
+// to wake it.
 pub fn Scheduler.wake(edit self, id: TaskId) -> Bool {
   spec before = old self
 
@@ -290,13 +299,17 @@ pub fn Scheduler.wake(edit self, id: TaskId) -> Bool {
   claim result == before.is_asleep(id)
   claim result or identical(self, before)
   claim if result and before.is_valid() {
-    @array_of(id) == :active
+    @has_credited_the_sleep(id, before)
       and @slice_left(id) == before.slice_left(id)
       and @has_changed_only(id, before, ends_round: false)
   }
 
   claim if result and before.is_valid() {
-    @has_credited_the_sleep(id, before) and @has_joined_in_turn(id, before)
+    if before.is_stopped(id) {
+      @is_stopped(id) and not @is_asleep(id)
+    } else {
+      @array_of(id) == :active and @has_joined_in_turn(id, before)
+    }
   }
 
   // Whatever the formula is, a sleep doesn't lower a bonus, and a disk wait doesn't raise one
@@ -310,8 +323,62 @@ pub fn Scheduler.wake(edit self, id: TaskId) -> Bool {
   edit task = @tasks.get(id) else return false
   :asleep(reason) = task.state else return false
   task.credit = @settings.credit_after_sleep(task.credit, @now - task.slept_at, reason)
-  task.state = :runnable
-  @enqueue(id, :active)
+  task.state = :awake
+  if task.stopped_in is none { @enqueue(id, :active) }
+  true
+}
+
+// Keeps a task off the processor until `resume` is called. It keeps its slice and its bonus, and if
+// it's asleep it sleeps on. Returns false if it was stopped already.
+pub fn Scheduler.stop(edit self, id: TaskId) -> Bool fails Refusal {
+  spec before = old self
+
+  claim never allocates
+  claim succeeds == before.has(id)
+  claim if succeeds { result == not before.is_stopped(id) and @is_stopped(id) }
+  claim if fails or before.is_stopped(id) { identical(self, before) }
+  claim if succeeds and result and before.is_valid() {
+    array = before.array_of(id) else :active
+    identical(@task(id), Task { ..before.task(id), stopped_in: array })
+      and @slice_left(id) == before.slice_left(id)
+      and @has_changed_only(id, before, ends_round: before.is_last_active(id))
+  }
+
+  @check_exists(id)
+  if @is_stopped(id) { return false }
+  @tasks[id].stopped_in = @array_of(id) else :active
+  if @array_of(id) is not none { @dequeue(id) }
+  @swap_if_spent()
+  true
+}
+
+// Returns a stopped task to the array that it left, where it may preempt the current task. If it's
+// asleep, it sleeps on. Returns false if it wasn't stopped.
+pub fn Scheduler.resume(edit self, id: TaskId) -> Bool fails Refusal {
+  spec before = old self
+
+  claim never allocates
+  claim succeeds == before.has(id)
+  claim if succeeds { result == before.is_stopped(id) and not @is_stopped(id) }
+  claim if not before.is_stopped(id) { identical(self, before) }
+  claim if before.is_stopped(id) and before.is_valid() {
+    ready_since = @task(id).ready_since
+    identical(@task(id), Task { ..before.task(id), stopped_in: none, ready_since })
+      and @has_changed_only(id, before, ends_round: false)
+  }
+
+  // With nothing else to run, an expired task begins the next round.
+  claim if before.is_stopped(id) and before.is_valid() and not before.is_asleep(id) {
+    is_expired = before.is_expired(id) and before.current() is not none
+    @array_of(id) == (if is_expired { :expired } else { :active })
+      and @has_joined_in_turn(id, before)
+  }
+
+  @check_exists(id)
+  array = @tasks[id].stopped_in else return false
+  @tasks[id].stopped_in = none
+  if @tasks[id].state is :awake { @enqueue(id, array) }
+  @swap_if_spent()
   true
 }
 
@@ -379,6 +446,11 @@ fn Scheduler.check_unused(self, id: TaskId) fails Refusal {
 
 fn Scheduler.check_exists(self, id: TaskId) fails Refusal {
   if not @has(id) { fail :no_such_task(id) }
+}
+
+// Whether a task is in the expired array, or was when it was stopped.
+fn Scheduler.is_expired(self, id: TaskId) -> Bool {
+  @array_of(id) == :expired or (@has(id) and @tasks[id].stopped_in == :expired)
 }
 
 fn Scheduler.add_task(edit self, id: TaskId, task: Task) {
@@ -451,7 +523,9 @@ pub spec fn Scheduler.is_valid(self) -> Bool {
       if @has(id) { 0 < @task(id).slice <= @full_slice(id) }
     })
     and (every id: TaskId {
-      if @array_of(id) == :expired { @task(id).slice == @full_slice(id) }
+      if @is_expired(id) {
+        @task(id).state is :awake and @task(id).slice == @full_slice(id)
+      }
     })
     and (every id: TaskId {
       if @is_runnable(id) { @arrays.ticket(id).priority <= @earned_priority(id) }
@@ -459,7 +533,7 @@ pub spec fn Scheduler.is_valid(self) -> Bool {
     and (every id: TaskId { @task(id).slept_at <= @now })
     and (every id: TaskId { @task(id).ready_since <= @now })
     and (every id: TaskId { @task(id).serial <= @last_serial })
-    and @runnable_count == @tasks.count(task => task.state is :runnable)
+    and @runnable_count == @tasks.count(task => task.is_runnable())
     and @round.began_at <= @now
     and (if @round.limit is none { @round.began_at == @now and not @is_starving() })
     and @has_waits_in_order()
@@ -494,10 +568,10 @@ spec fn Scheduler.has_waits_in_order(self) -> Bool {
     }
 }
 
-// Whether a task exists and isn't asleep.
-pub spec fn Scheduler.is_runnable(self, id: TaskId) -> Bool {
-  @tasks.get(id) is some(task) and task.state is :runnable
-}
+// Whether a task exists, and is neither asleep nor stopped.
+pub spec fn Scheduler.is_runnable(self, id: TaskId) -> Bool { @task(id).is_runnable() }
+
+spec fn Task.is_runnable(self) -> Bool { @state is :awake and @stopped_in is none }
 
 pub spec fn Scheduler.is_asleep(self, id: TaskId) -> Bool { @task(id).state is :asleep(_) }
 
@@ -548,7 +622,7 @@ pub spec fn Scheduler.has_changed_only(
 // Whether a task is gone, and has given what it had left to its parent and to nobody else.
 spec fn Scheduler.has_ended(self, id: TaskId, before: Scheduler) -> Bool {
   not @has(id) and every other: TaskId {
-    if before.parent_of(id) == other and before.array_of(other) != :expired {
+    if before.parent_of(id) == other and not before.is_expired(other) {
       @has_given_ticks(other, before.slice_left(id), before)
     } else {
       other == id or @has_left_alone(other, before, ends_round: before.is_last_active(id))
@@ -653,7 +727,7 @@ pub spec fn Scheduler.is_at_back(self, id: TaskId) -> Bool {
   @arrays.is_at_back(id, @earned_priority(id))
 }
 
-// A task that starts or wakes takes the processor only from a strictly less urgent one.
+// A task that starts, wakes or is resumed takes the processor only from a strictly less urgent one.
 pub spec fn Scheduler.has_joined_in_turn(self, id: TaskId, before: Scheduler) -> Bool {
   running = before.current() else return @is_at_back(id) and @current() == id
   preempts =

@@ -536,6 +536,97 @@ test "an active wait past one limit starves the round on the first tick with nob
   expect not scheduler.is_starving() and scheduler.tick_until_starving() == 1101
 }
 
+test "a stopped task keeps its slice and its bonus, and may preempt when it's resumed" {
+  var scheduler = with_tasks([0, 0])
+  _ = scheduler.advance(30)
+  expect scheduler.stop(0) and scheduler.current() == 1 and not scheduler.stop(0)
+  expect scheduler.has(0) and scheduler.is_stopped(0) and scheduler.array_of(0) is none
+  expect scheduler.run_slices(3) == List.filled(3, (1, 100))
+  expect scheduler.resume(0) and not scheduler.resume(0) and not scheduler.is_stopped(0)
+  expect scheduler.current() == 0 and scheduler.slice_left(0) == 70 and scheduler.bonus(0) == -1
+}
+
+test "a task that was expired is resumed as expired, however many rounds have passed" {
+  var scheduler = with_tasks([0, 0])
+  _ = scheduler.advance(100)
+  expect scheduler.stop(0)
+  _ = scheduler.run_slices(each(1, 5))
+  expect scheduler.slice_left(0) == 0 and scheduler.resume(0)
+  expect scheduler.array_of(0) == :expired and scheduler.current() == 1
+  expect scheduler.stop(1) and scheduler.current() == 0 and scheduler.slice_left(0) == 100
+}
+
+test "an expired task that's resumed while the processor is idle runs at once" {
+  var scheduler = with_tasks([0, 0])
+  _ = scheduler.advance(100)
+  expect scheduler.stop(0) and scheduler.stop(1) and scheduler.current() is none
+  expect scheduler.resume(0) and scheduler.run_slices(1) == [(0, 100)]
+}
+
+test "a stopped sleeper is credited up to its wakeup, and stays stopped" {
+  var scheduler = with_tasks([0])
+  scheduler.sleep(:event)
+  expect scheduler.stop(0) and scheduler.advance(200) == 200
+  expect scheduler.wake(0) and not scheduler.wake(0) and scheduler.current() is none
+  expect scheduler.advance(300) == 300 and scheduler.resume(0)
+  expect scheduler.current() == 0 and scheduler.slice_left(0) == 100 and scheduler.bonus(0) == 2
+}
+
+test "a sleeper that's resumed before its wakeup sleeps on" {
+  var scheduler = with_tasks([0])
+  scheduler.sleep(:event)
+  expect scheduler.stop(0) and scheduler.advance(200) == 200
+  expect scheduler.resume(0) and scheduler.current() is none and scheduler.advance(100) == 100
+  expect scheduler.wake(0) and scheduler.current() == 0 and scheduler.bonus(0) == 3
+}
+
+test "a resumed task goes behind its equals in the active array, even in a starving round" {
+  var scheduler = with_tasks([0, 5, 5], sluggish)
+  expect scheduler.stop(1) and scheduler.tick_until_starving() == 1001 and scheduler.resume(1)
+  expect scheduler.run_slices(3).map(slice => slice.0) == [0, 2, 1]
+}
+
+test "a stopped task gives and gets ticks unless it was expired" {
+  var scheduler = with_tasks([0])
+  for child in 1..=3 { scheduler.fork(u32(child)) }
+  expect scheduler.stop(0) and scheduler.stop(2) and scheduler.run_slices(1) == [(1, 50)]
+  expect scheduler.stop(1)
+  scheduler.kill(1)
+  expect scheduler.slice_left(0) == 13
+  scheduler.kill(2)
+  expect scheduler.slice_left(0) == 13 + 25
+
+  // The parent expires, and so misses its last child's ticks.
+  scheduler.spawn(4, 19)
+  expect scheduler.stop(3) and scheduler.resume(0)
+  expect scheduler.run_slices(1) == [(0, 38)] and scheduler.stop(0)
+  scheduler.kill(3)
+  scheduler.exit()
+  expect scheduler.slice_left(0) == 0 and scheduler.resume(0) and scheduler.slice_left(0) == 100
+}
+
+test "a task that has the id of a killed one isn't stopped" {
+  var scheduler = with_tasks([0])
+  expect scheduler.stop(0)
+  scheduler.kill(0)
+  expect not scheduler.is_stopped(0)
+  scheduler.spawn(0)
+  expect scheduler.current() == 0 and not scheduler.is_stopped(0)
+}
+
+test "stopped tasks don't count toward a round's limit" {
+  var scheduler = with_load(10, sluggish)
+  for id in 0..4 { expect scheduler.stop(u32(id)) }
+  expect scheduler.tick_until_starving() == 1201
+}
+
+test "a stop ends a task's wait, and a resume begins another" {
+  var scheduler = with_two_expired()
+  expect scheduler.stop(0)
+  if each(false, true) { expect scheduler.advance(300) == 300 and scheduler.resume(0) }
+  expect scheduler.tick_until_starving() == 2001
+}
+
 // If any of these calls walked the tasks, this would take 10^11 steps or more, and run out of time.
 test "no call walks a million tasks" {
   set_time_limit(120s)

@@ -10,6 +10,7 @@ pub data PlainTask {
   slice: Int = 0,
   priority: Int = 0,
   is_expired: Bool = false,
+  is_stopped: Bool = false,
   // The ticks that it has waited in this round, since it last ran or became able to.
   waited: Int = 0,
   sleep: (Int, Reason)? = none,
@@ -25,7 +26,7 @@ pub data PlainScheduler {
   tasks: List<PlainTask> = [],
 }
 
-pub fn PlainTask.can_run(self) -> Bool { @sleep is none }
+pub fn PlainTask.can_run(self) -> Bool { @sleep is none and not @is_stopped }
 
 pub fn PlainTask.is_active(self) -> Bool { @can_run() and not @is_expired }
 
@@ -95,6 +96,23 @@ pub fn PlainScheduler.wake(edit self, id: Int) -> Bool {
   true
 }
 
+pub fn PlainScheduler.stop(edit self, id: Int) -> Bool {
+  at = @position_of(id)
+  if @tasks[at].is_stopped { return false }
+  @tasks[at].is_stopped = true
+  @end_round_if_over()
+  true
+}
+
+pub fn PlainScheduler.resume(edit self, id: Int) -> Bool {
+  at = @position_of(id)
+  if not @tasks[at].is_stopped { return false }
+  task = @tasks.remove(at)
+  @queue(PlainTask { ..task, is_stopped: false })
+  @end_round_if_over()
+  true
+}
+
 // Returns whether a slice ended.
 pub fn PlainScheduler.tick(edit self) -> Bool {
   limit = @round_limit else @limit_for_the_load()
@@ -153,7 +171,7 @@ fn PlainScheduler.queue(edit self, task: PlainTask) {
 fn PlainScheduler.end_round_if_over(edit self) {
   if @current() is not none { return }
   for edit task in @tasks {
-    task.is_expired = false
+    if not task.is_stopped { task.is_expired = false }
     task.waited = 0
   }
 

@@ -14,6 +14,8 @@ type Call =
   | kill(TaskId)
   | sleep(Reason)
   | wake(TaskId)
+  | stop(TaskId)
+  | resume(TaskId)
   | advance(Ticks)
 
 fn random_settings(edit rng: random.Rng) -> Settings {
@@ -30,13 +32,14 @@ fn random_call(edit rng: random.Rng, scheduler: Scheduler) -> Call {
   id = u32(rng.below(capacity))
   is_busy = scheduler.current() is not none
   nice = if rng.chance(0.5) { 0 } else { rng.below(40) - 20 }
-  match rng.below(13) {
+  match rng.below(15) {
     0 if not scheduler.has(id) => :spawn(id, nice)
     1 | 2 if is_busy and not scheduler.has(id) => :fork(id)
     3 if is_busy and rng.chance(0.5) => :exit
     4 | 5 if is_busy => :sleep(if rng.chance(0.7) { :event } else { :disk })
     6..=8 => :wake(id)
     9 if scheduler.has(id) and rng.chance(0.5) => :kill(id)
+    10 | 11 if scheduler.has(id) => if rng.chance(0.3) { :stop(id) } else { :resume(id) }
     else => :advance(rng.below(8))
   }
 }
@@ -49,6 +52,8 @@ fn make(call: Call, edit scheduler: Scheduler) {
     :kill(id) => scheduler.kill(id)
     :sleep(reason) => scheduler.sleep(reason)
     :wake(id) => _ = scheduler.wake(id)
+    :stop(id) => _ = scheduler.stop(id)
+    :resume(id) => _ = scheduler.resume(id)
     :advance(most) => _ = scheduler.advance(most)
   }
 }
@@ -61,6 +66,8 @@ fn make_plainly(call: Call, edit model: PlainScheduler) {
     :kill(id) => model.kill(id)
     :sleep(reason) => model.sleep(reason)
     :wake(id) => _ = model.wake(id)
+    :stop(id) => _ = model.stop(id)
+    :resume(id) => _ = model.resume(id)
     :advance(most) => for _ in 0..most {
       if model.tick() { break }
     }
@@ -86,7 +93,8 @@ test "the scheduler agrees with a plain one" (seed: u32) {
       expect scheduler.bonus(id) == model.bonus(task)
       expect scheduler.slice_left(id) == if task.is_expired { 0 } else { task.slice }
       expect (scheduler.array_of(id) == :active) == task.is_active()
-      expect (scheduler.array_of(id) == :expired) == task.is_expired
+      expect (scheduler.array_of(id) == :expired) == (task.can_run() and task.is_expired)
+      expect scheduler.is_stopped(id) == task.is_stopped
     }
   }
 }
