@@ -12,6 +12,7 @@ pub type Call =
   | wake(TaskId)
   | stop(TaskId)
   | resume(TaskId)
+  | renice(TaskId, Nice)
   | tick
   | advance(Ticks)
 
@@ -31,6 +32,7 @@ pub fn no_call_panics(edit scheduler: Scheduler, call: Call) fails runqueues.Ref
     :wake(id) => _ = scheduler.wake(id)
     :stop(id) => _ = scheduler.stop(id)
     :resume(id) => _ = scheduler.resume(id)
+    :renice(id, nice) => scheduler.renice(id, nice)
     :tick => scheduler.tick()
     :advance(most) => _ = scheduler.advance(most)
   }
@@ -48,6 +50,7 @@ pub fn no_read_panics(scheduler: Scheduler, id: TaskId) {
   _ = scheduler.array_of(id)
   _ = scheduler.slice_left(id)
   _ = scheduler.bonus(id)
+  _ = scheduler.nice(id)
   _ = scheduler.is_stopped(id)
   _ = scheduler.is_starving()
 }

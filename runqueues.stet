@@ -152,6 +152,11 @@ pub fn Scheduler.bonus(self, id: TaskId) -> Int? {
   if @has(id) { @settings.bonus(@tasks[id].credit) } else { none }
 }
 
+// A task's nice value, or none if it doesn't exist.
+pub fn Scheduler.nice(self, id: TaskId) -> Nice? {
+  if @has(id) { @tasks[id].nice } else { none }
+}
+
 pub fn Scheduler.has(self, id: TaskId) -> Bool {
   id < @tasks.size and @tasks[id].state is not :unused
 }
@@ -380,6 +385,33 @@ pub fn Scheduler.resume(edit self, id: TaskId) -> Bool fails Refusal {
   if @tasks[id].state is :awake { @enqueue(id, array) }
   @swap_if_spent()
   true
+}
+
+// Gives a task another nice value, and cuts what's left of its slice to its new full one. If it's
+// in an array, it goes behind its new equals there, so the current task may change.
+pub fn Scheduler.renice(edit self, id: TaskId, nice: Nice) fails Refusal {
+  spec before = old self
+
+  claim never allocates
+  claim succeeds == before.has(id)
+  claim if fails or before.nice(id) == nice { identical(self, before) }
+  claim if succeeds and before.is_valid() {
+    identical(@task(id), Task { ..before.task(id), nice, slice: @task(id).slice })
+      and @slice_left(id) == min(before.slice_left(id), @settings.full_slice(nice))
+      and @array_of(id) == before.array_of(id)
+      and @has_changed_only(id, before, ends_round: false)
+  }
+
+  claim if before.is_valid() and before.is_runnable(id) and before.nice(id) != nice {
+    @is_at_back(id)
+  }
+
+  @check_exists(id)
+  if @tasks[id].nice == nice { return }
+  full = @settings.full_slice(nice)
+  @tasks[id].nice = nice
+  @tasks[id].slice = if @is_expired(id) { full } else { min(@tasks[id].slice, full) }
+  @arrays.move_to_back(id, @settings.priority(nice, @tasks[id].credit))
 }
 
 // Charges one tick to the current task. A timer interrupt calls this.

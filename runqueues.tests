@@ -627,6 +627,69 @@ test "a stop ends a task's wait, and a resume begins another" {
   expect scheduler.tick_until_starving() == 2001
 }
 
+test "a renice cuts a slice but never raises it, and may change the running task" {
+  var scheduler = with_tasks([0, 0])
+  scheduler.renice(0, 10)
+  expect scheduler.current() == 1 and scheduler.slice_left(0) == 50 and scheduler.nice(0) == 10
+  scheduler.renice(0, -20)
+  expect scheduler.current() == 0 and scheduler.slice_left(0) == 50
+  expect scheduler.advance(50) == 50 and scheduler.advance(100) == 100
+  expect scheduler.current() == 0 and scheduler.slice_left(0) == 200
+}
+
+test "a renice to the same value changes nothing, and one that's undone costs the place in line" {
+  var scheduler = with_tasks([0, 0])
+  scheduler.renice(0, 0)
+  expect scheduler.current() == 0
+  scheduler.renice(0, -1)
+  scheduler.renice(0, 0)
+  expect scheduler.run_slices(2) == [(1, 100), (0, 100)]
+}
+
+test "renicing the last active task doesn't end the round" {
+  var scheduler = with_tasks([0, 0])
+  _ = scheduler.run_slices(1)
+  scheduler.renice(1, 19)
+  expect scheduler.array_of(0) == :expired and scheduler.run_slices(1) == [(1, 5)]
+}
+
+test "an expired task's next slice is for its new nice value, even if it's stopped" {
+  (nice, slice) = each((-20, 200), (19, 5))
+  var scheduler = with_tasks([0, 0])
+  _ = scheduler.run_slices(1)
+  if each(false, true) { expect scheduler.stop(0) }
+  scheduler.renice(0, nice)
+  _ = scheduler.resume(0)
+  expect scheduler.slice_left(0) == 0 and scheduler.array_of(0) == :expired
+  scheduler.exit()
+  expect scheduler.run_slices(1) == [(0, slice)]
+}
+
+test "a reniced sleeper sleeps on, and wakes at its new priority" {
+  var scheduler = with_command()
+  scheduler.renice(0, -5)
+  expect scheduler.current() == 1 and scheduler.wake(0) and scheduler.run_slices(1) == [(0, 50)]
+}
+
+test "a reniced task's wait goes on, in either array" {
+  var expired = with_two_expired(), active = with_tasks([0, 5], sluggish)
+  expired.renice(0, 0)
+  expect expired.tick_until_starving() == 1501
+  _ = active.advance(900)
+  active.renice(1, 19)
+  expect active.tick_until_starving() == 1001
+}
+
+test "job control is refused for an id that has no task" {
+  id = u32(each(1, 8))
+  var scheduler = with_tasks([0])
+  expect scheduler.kill(id) fails :no_such_task(_)
+  expect scheduler.stop(id) fails :no_such_task(_)
+  expect scheduler.resume(id) fails :no_such_task(_)
+  expect scheduler.renice(id, 5) fails :no_such_task(_)
+  expect scheduler.nice(id) is none and not scheduler.is_stopped(id)
+}
+
 // If any of these calls walked the tasks, this would take 10^11 steps or more, and run out of time.
 test "no call walks a million tasks" {
   set_time_limit(120s)

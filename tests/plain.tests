@@ -113,6 +113,18 @@ pub fn PlainScheduler.resume(edit self, id: Int) -> Bool {
   true
 }
 
+pub fn PlainScheduler.renice(edit self, id: Int, nice: Int) {
+  at = @position_of(id)
+  if @tasks[at].nice == nice { return }
+  var task = @tasks.remove(at)
+  task.nice = nice
+  if task.is_expired or task.slice > task.full_slice(@settings) {
+    task.slice = task.full_slice(@settings)
+  }
+
+  @queue(task, waited: task.waited)
+}
+
 // Returns whether a slice ended.
 pub fn PlainScheduler.tick(edit self) -> Bool {
   limit = @round_limit else @limit_for_the_load()
@@ -163,9 +175,9 @@ fn PlainScheduler.renew(edit self, task: PlainTask, expires: Bool) {
   @queue(PlainTask { ..task, slice, is_expired: expires })
 }
 
-fn PlainScheduler.queue(edit self, task: PlainTask) {
+fn PlainScheduler.queue(edit self, task: PlainTask, waited: Int = 0) {
   priority = max(0, min(39, 20 + task.nice - @bonus(task)))
-  @tasks.push(PlainTask { ..task, priority, waited: 0 })
+  @tasks.push(PlainTask { ..task, priority, waited })
 }
 
 fn PlainScheduler.end_round_if_over(edit self) {

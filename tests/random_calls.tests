@@ -16,6 +16,7 @@ type Call =
   | wake(TaskId)
   | stop(TaskId)
   | resume(TaskId)
+  | renice(TaskId, Nice)
   | advance(Ticks)
 
 fn random_settings(edit rng: random.Rng) -> Settings {
@@ -32,7 +33,7 @@ fn random_call(edit rng: random.Rng, scheduler: Scheduler) -> Call {
   id = u32(rng.below(capacity))
   is_busy = scheduler.current() is not none
   nice = if rng.chance(0.5) { 0 } else { rng.below(40) - 20 }
-  match rng.below(15) {
+  match rng.below(16) {
     0 if not scheduler.has(id) => :spawn(id, nice)
     1 | 2 if is_busy and not scheduler.has(id) => :fork(id)
     3 if is_busy and rng.chance(0.5) => :exit
@@ -40,6 +41,7 @@ fn random_call(edit rng: random.Rng, scheduler: Scheduler) -> Call {
     6..=8 => :wake(id)
     9 if scheduler.has(id) and rng.chance(0.5) => :kill(id)
     10 | 11 if scheduler.has(id) => if rng.chance(0.3) { :stop(id) } else { :resume(id) }
+    12 if scheduler.has(id) => :renice(id, nice)
     else => :advance(rng.below(8))
   }
 }
@@ -54,6 +56,7 @@ fn make(call: Call, edit scheduler: Scheduler) {
     :wake(id) => _ = scheduler.wake(id)
     :stop(id) => _ = scheduler.stop(id)
     :resume(id) => _ = scheduler.resume(id)
+    :renice(id, nice) => scheduler.renice(id, nice)
     :advance(most) => _ = scheduler.advance(most)
   }
 }
@@ -68,6 +71,7 @@ fn make_plainly(call: Call, edit model: PlainScheduler) {
     :wake(id) => _ = model.wake(id)
     :stop(id) => _ = model.stop(id)
     :resume(id) => _ = model.resume(id)
+    :renice(id, nice) => model.renice(id, nice)
     :advance(most) => for _ in 0..most {
       if model.tick() { break }
     }
@@ -90,7 +94,7 @@ test "the scheduler agrees with a plain one" (seed: u32) {
 
     for task in model.tasks {
       id = u32(task.id)
-      expect scheduler.bonus(id) == model.bonus(task)
+      expect scheduler.bonus(id) == model.bonus(task) and scheduler.nice(id) == task.nice
       expect scheduler.slice_left(id) == if task.is_expired { 0 } else { task.slice }
       expect (scheduler.array_of(id) == :active) == task.is_active()
       expect (scheduler.array_of(id) == :expired) == (task.can_run() and task.is_expired)
@@ -114,6 +118,26 @@ test "no call adds ticks to a starving round, and each tick that passes is one o
     if before.is_starving() and scheduler.is_starving() {
       passed = scheduler.now - before.now
       expect ticks_left_in_round(scheduler) <= ticks_left_in_round(before) - passed
+    }
+  }
+}
+
+test "job control adds no tick to a round, changes no bonus and runs no stopped task" (seed: u32) {
+  var rng = random.new(seed)
+  var scheduler = Scheduler.new(capacity, random_settings(edit rng))
+  for _ in 0..calls_in_a_run {
+    before = copy scheduler
+    call = random_call(edit rng, scheduler)
+    make(call, edit scheduler)
+    if scheduler.current() is some(id) { expect not scheduler.is_stopped(id) }
+    if call is not (:kill(_) | :stop(_) | :resume(_) | :renice(_, _)) { continue }
+    ids = List.filled_by(capacity, id => u32(id)).filter(id => scheduler.has(id))
+    for id in ids { expect scheduler.bonus(id) == before.bonus(id) }
+
+    // A new round begins only if none of the tasks that were active is left to run.
+    if ids.any(id => before.array_of(id) == :active and not scheduler.is_stopped(id)) {
+      expect ticks_left_in_round(scheduler) <= ticks_left_in_round(before)
+      expect scheduler.is_starving() == before.is_starving()
     }
   }
 }
