@@ -6,8 +6,17 @@ import ./runqueues { Nice, Reason, Scheduler, Settings, TaskId, Ticks }
 
 // Only `run` uses the processor's time, but a task needs the processor to take any step, and to
 // exit after its last. `fork` starts a child that has a name and steps of its own, and `repeat`
-// goes back to the first step.
-pub type Step = run(Ticks) | sleep(Ticks, Reason) | fork(Text, List<Step>) | repeat
+// goes back to the first step. The last four act on the task with the given name that started last,
+// of those that haven't ended, and do nothing if there's none.
+pub type Step =
+  | run(Ticks)
+  | sleep(Ticks, Reason)
+  | fork(Text, List<Step>)
+  | repeat
+  | kill(Text)
+  | stop(Text)
+  | resume(Text)
+  | renice(Text, Nice)
 
 pub data Script { name: Text, steps: List<Step>, nice: Nice = 0, start: Ticks = 0 }
 
@@ -18,13 +27,17 @@ pub data TaskReport {
   name: Text,
   // How many ticks it had the processor for.
   ran: Ticks = 0,
-  // For each sleep, the ticks from its end until the task had the processor.
+  // For each sleep, the ticks from its end until the task had the processor, less any that it was
+  // stopped for.
   wakeup_delays: List<Ticks> = [],
-  // If the run ended between a wakeup and the task's turn, how long it had waited by then.
+  // If the run ended or it was killed between a wakeup and its turn, how long it had waited by
+  // then.
   unfinished_delay: Ticks? = none,
-  // Its longest wait for the processor, for any reason but sleep, even if the run cut that short.
+  // Its longest wait for the processor, even if a stop, a kill or the run's end cut that short.
   longest_wait: Ticks = 0,
   exited_at: Ticks? = none,
+  // Whether a `kill` step ended it, at exited_at.
+  was_killed: Bool = false,
 }
 
 // A TaskId is an index into tasks, which has the scripts in the order given, and then the children
@@ -38,7 +51,7 @@ EndlessLoop is Shown {
   fn text(self) -> Text { "{@name} repeats without running or sleeping for a tick" }
 }
 
-// Runs until every task has exited, or else until the given time.
+// Runs until every task has exited or been killed, or else until the given time.
 pub fn run(scripts: [Script], until: Ticks, settings: Settings = Settings {}) -> Report
     fails EndlessLoop {
   claim if succeeds {
@@ -69,7 +82,7 @@ pub fn run(scripts: [Script], until: Ticks, settings: Settings = Settings {}) ->
 
     machine.ring_alarms(scripts)
     if machine.scheduler.current() is some(id) {
-      machine.end_wait(id)
+      machine.processes[id].begin_turn(machine.scheduler.now)
       if machine.processes[id].work_left == 0 {
         machine.take_step(id)
         continue
@@ -91,8 +104,21 @@ type Process {
   has_taken_time: Bool = false,
   // When it last had the processor or became able to run.
   ready_since: Ticks = 0,
-  has_just_woken: Bool = false,
+  // A wakeup's delay adds up in unfinished_delay until the task has its turn.
   report: TaskReport,
+}
+
+fn Process.end_wait(edit self, now: Ticks) {
+  waited = now - @ready_since
+  @ready_since = now
+  @report.longest_wait = max(@report.longest_wait, waited)
+  if @report.unfinished_delay is some(delay) { @report.unfinished_delay = delay + waited }
+}
+
+// Records that the task has the processor.
+fn Process.begin_turn(edit self, now: Ticks) {
+  @end_wait(now)
+  if @report.unfinished_delay.take() is some(delay) { @report.wakeup_delays.push(delay) }
 }
 
 // The time for a task to start or to wake.
@@ -105,6 +131,8 @@ type Machine {
   until: Ticks,
   processes: List<Process> = [],
   unfinished: Size = 0,
+  // The tasks that have each name, in the order that they started. Some may have ended.
+  started: Map<Text, List<TaskId>> = Map(),
   alarms: Heap<Alarm> = Heap(),
   timeline: List<Span> = [],
 }
@@ -135,24 +163,16 @@ fn Machine.ring_alarms(edit self, scripts: [Script]) {
     invariant if (old self).is_valid() { @is_valid() }
 
     edit process = @processes[alarm.task]
+    if process.report.exited_at is not none { continue }  // It was killed in its sleep.
     process.ready_since = alarm.at
-    process.has_just_woken = @scheduler.wake(alarm.task)
-
-    // If the task wasn't asleep, then this alarm is for its start.
-    if not process.has_just_woken {
+    if @scheduler.wake(alarm.task) {
+      process.report.unfinished_delay = 0
+    } else {
+      // The task wasn't asleep, so this alarm is for its start.
       @scheduler.spawn(alarm.task, scripts[alarm.task].nice) catch e { panic("can't start: {e}") }
+      @started.get_or_insert(process.report.name, []).push(alarm.task)
     }
   }
-}
-
-// Records that a task has the processor.
-fn Machine.end_wait(edit self, id: TaskId) {
-  edit process = @processes[id]
-  waited = @scheduler.now - process.ready_since
-  process.ready_since = @scheduler.now
-  process.report.longest_wait = max(process.report.longest_wait, waited)
-  if process.has_just_woken { process.report.wakeup_delays.push(waited) }
-  process.has_just_woken = false
 }
 
 fn Machine.take_step(edit self, id: TaskId) fails EndlessLoop {
@@ -184,12 +204,45 @@ fn Machine.take_step(edit self, id: TaskId) fails EndlessLoop {
     :fork(name, child_steps) => {
       child = @add_process(name, child_steps)
       @scheduler.fork(child) catch e { panic("can't fork: {e}") }
+      @started.get_or_insert(name, []).push(child)
     }
     :repeat => {
       if not process.has_taken_time { fail EndlessLoop { name: process.report.name } }
       process.next_step = 0
     }
+    :kill(name) => if @find_task(name) is some(target) { @kill(target) }
+    :stop(name) => if @find_task(name) is some(target) {
+      @cut_wait_short(target)
+      _ = @scheduler.stop(target) catch e { panic("can't stop: {e}") }
+    }
+    :resume(name) => if @find_task(name) is some(target) {
+      was_stopped = @scheduler.resume(target) catch e { panic("can't resume: {e}") }
+      if was_stopped { @processes[target].ready_since = now }
+    }
+    :renice(name, nice) => if @find_task(name) is some(target) {
+      @scheduler.renice(target, nice) catch e { panic("can't renice: {e}") }
+    }
   }
+}
+
+// The task that a name in a step means. One that has ended is forgotten, so it's only passed once.
+fn Machine.find_task(edit self, name: Str) -> TaskId? {
+  edit ids = try @started.get(name)
+  while ids.last() is some(id) and not @scheduler.has(id) { _ = ids.pop() }
+  ids.last()
+}
+
+fn Machine.kill(edit self, id: TaskId) {
+  @cut_wait_short(id)
+  @scheduler.kill(id) catch e { panic("can't kill: {e}") }
+  @processes[id].report.exited_at = @scheduler.now
+  @processes[id].report.was_killed = true
+  @unfinished -= 1
+}
+
+// Records a task's wait so far, unless it's asleep or stopped and so has none.
+fn Machine.cut_wait_short(edit self, id: TaskId) {
+  if @scheduler.array_of(id) is not none { @processes[id].end_wait(@scheduler.now) }
 }
 
 // Jumps to the next time that anything can change: an alarm, or the end of a step or a slice.
@@ -234,14 +287,9 @@ fn Machine.into_report(take self) -> Report {
 
   var tasks = List<TaskReport>()
   for id, process in take @processes {
-    var report = take process.report
-    if @scheduler.array_of(u32(id)) is not none {
-      waited = @scheduler.now - process.ready_since
-      report.longest_wait = max(report.longest_wait, waited)
-      if process.has_just_woken { report.unfinished_delay = waited }
-    }
-
-    tasks.push(report)
+    var last = take process
+    if @scheduler.array_of(u32(id)) is not none { last.end_wait(@scheduler.now) }
+    tasks.push(take last.report)
   }
 
   Report { timeline: @timeline, tasks }
@@ -285,9 +333,7 @@ spec fn Machine.is_valid(self) -> Bool {
     and (every alarm in @alarms.items() { alarm.at >= @scheduler.now })
     and @unfinished == @processes.count(process => process.report.exited_at is none)
     and every id: TaskId {
-      places = @alarms.items().count(alarm => alarm.task == id)
-        + if @scheduler.is_runnable(id) { 1 } else { 0 }
-      places <= if @is_unfinished(id) { 1 } else { 0 }
+      if @scheduler.has(id) { @is_unfinished(id) }
     }
 }
 

@@ -94,8 +94,82 @@ test "a task whose slice ends with its work takes its next step in its next turn
   expect report.tasks[0].exited_at == 200
 }
 
+test "a shell stops, resumes and kills an editor" {
+  editor = Script { name: "editor", steps: [:sleep(100, :event), :run(3), :repeat] }
+  steps: List<Step> = [
+    :sleep(90, :event),
+    :run(20),
+    :stop("editor"),
+    :sleep(500, :event),
+    :resume("editor"),
+    :run(5),
+    :sleep(50, :event),
+    :kill("editor"),
+  ]
+
+  report = run([editor, Script { name: "shell", nice: -20, steps }], until: 5000)
+  expect outline(report) == "idle:90 shell:20 idle:500 shell:5 editor:3 idle:47"
+  expect report.tasks[0] == TaskReport {
+    name: "editor",
+    ran: 3,
+    wakeup_delays: [15],
+    longest_wait: 10,
+    exited_at: 665,
+    was_killed: true,
+  }
+
+  expect report.tasks[1].exited_at == 665 and not report.tasks[1].was_killed
+}
+
+// A task that's more urgent than the others, and starts after they have.
+fn shell(steps: [Step]) -> Script { Script { name: "shell", nice: -20, start: 5, steps } }
+
+test "a woken task that's killed or left stopped has an unfinished delay, without the stopped time" {
+  reader = Script { name: "reader", steps: [:sleep(10, :disk), :run(1)] }
+  (steps, delay, exited_at): (List<Step>, Ticks, Ticks?) = each(
+    ([:run(20), :kill("reader")], 15, 25),
+    ([:run(20), :stop("reader"), :run(20), :stop("reader"), :kill("reader")], 15, 45),
+    ([:run(20), :stop("reader")], 15, none),
+    ([:stop("reader"), :run(20)], 0, none),
+  )
+
+  report = run([reader, shell(steps)], until: 100)
+  expect report.tasks[0] == TaskReport {
+    name: "reader",
+    unfinished_delay: delay,
+    longest_wait: delay,
+    exited_at,
+    was_killed: exited_at is not none,
+  }
+
+  expect report.timeline.last()?.end == (exited_at else 100)
+}
+
+test "a task that's killed in its sleep never wakes" {
+  sleeper = Script { name: "a", steps: [:sleep(10, :event), :run(1)] }
+  report = run([sleeper, shell([:kill("a"), :sleep(20, :event)])], until: 100)
+  expect outline(report) == "idle:25"
+  expect report.tasks[0] == TaskReport { name: "a", exited_at: 5, was_killed: true }
+}
+
+test "a name means the task that started last, of those that have started and not ended" {
+  jobs = [3, 1, 3, 50].map(start => Script { name: "job", start, steps: [:sleep(100, :event)] })
+  steps: List<Step> = [:fork("job", []), :kill("job"), :run(1), :repeat]
+  expect run([shell(steps)] + jobs[..], until: 9).tasks[1..5].all(task => not task.was_killed)
+  report = run([shell([:kill("job"), :run(1), :repeat])] + jobs[..], until: 60)
+  expect report.tasks.map(task => task.exited_at) == [none, 6, 7, 5, 50]
+}
+
+test "a task can name itself, and a name that nobody has does nothing" {
+  steps: List<Step> = [:kill("nobody"), :renice("a", 19), :run(2), :stop("a"), :kill("a"), :run(9)]
+  other = Script { name: "b", steps: [:run(3), :sleep(10, :event), :resume("a")] }
+  report = run([Script { name: "a", steps }, other], until: 100)
+  expect outline(report) == "b:3 a:2 idle:8"
+  expect report.tasks[0].exited_at == 13 and report.tasks[0].was_killed
+}
+
 test "a loop that takes no time is refused" {
-  step = each(Step.run(0), :sleep(0, :event), :fork("child", [:run(1)]))
+  step = each(Step.run(0), :sleep(0, :event), :fork("child", [:run(1)]), :resume("spinner"))
   spinner = Script { name: "spinner", steps: [step, :repeat, :run(1)] }
   expect run([spinner], until: 10) fails EndlessLoop { name: "spinner" }
 }

@@ -5,13 +5,20 @@ import runqueues { Settings }
 import ../scripted { Report, Script, Span, Step, TaskReport }
 import ./plain { PlainScheduler }
 
+// There are few names, so that tasks share them.
+fn random_name(edit rng: random.Rng) -> Text { "{rng.below(4)}" }
+
 fn random_steps(edit rng: random.Rng, may_fork: Bool) -> List<Step> {
   var steps = List<Step>()
-  for _ in 0..rng.below(5) {
-    steps.push(match rng.below(6) {
-      0 if may_fork => :fork("child", random_steps(edit rng, rng.chance(0.2)))
+  for _ in 0..rng.below(8) {
+    steps.push(match rng.below(10) {
+      0 if may_fork => :fork(random_name(edit rng), random_steps(edit rng, rng.chance(0.2)))
       1 => :sleep(rng.below(30), :disk)
       2 | 3 => :sleep(rng.below(30), :event)
+      4 if rng.chance(0.5) => :kill(random_name(edit rng))
+      5 => :stop(random_name(edit rng))
+      6 => :resume(random_name(edit rng))
+      7 => :renice(random_name(edit rng), rng.below(9) - 4)
       else => :run(rng.below(12))
     })
   }
@@ -26,6 +33,8 @@ data PlainProcess {
   work_left: Int = 0,
   wakes_at: Int? = none,
   waited: Int = 0,
+  // How many tasks started before it.
+  rank: Int? = none,
   report: TaskReport,
 }
 
@@ -36,6 +45,7 @@ fn run_plainly(scripts: [Script], until: Int, settings: Settings) -> Report {
     for id in 0..processes.size {
       if scripts.get(id) is some(script) and script.start == now {
         scheduler.spawn(id, script.nice)
+        note_start(edit processes, id)
       }
 
       wake_if_due(edit scheduler, edit processes[id], id)
@@ -50,7 +60,7 @@ fn run_plainly(scripts: [Script], until: Int, settings: Settings) -> Report {
       if task.id == current {
         process.work_left -= 1
         process.report.ran += 1
-      } else if task.sleep is none {
+      } else if task.can_run() {
         process.waited += 1
         process.report.longest_wait = max(process.report.longest_wait, process.waited)
         process.report.unfinished_delay = process.report.unfinished_delay.map(delay => delay + 1)
@@ -72,6 +82,15 @@ fn run_plainly(scripts: [Script], until: Int, settings: Settings) -> Report {
 
 fn new_process(name: Str, steps: [Step]) -> PlainProcess {
   PlainProcess { steps, report: TaskReport { name } }
+}
+
+fn note_start(edit processes: [PlainProcess], id: Int) {
+  processes[id].rank = processes.count(process => process.rank is not none)
+}
+
+fn named(name: Str, scheduler: PlainScheduler, processes: [PlainProcess]) -> Int? {
+  living = scheduler.tasks.filter(task => processes[task.id].report.name == name)
+  living.max_by(task => processes[task.id].rank else panic("it has started"))?.id
 }
 
 fn wake_if_due(edit scheduler: PlainScheduler, edit process: PlainProcess, id: Int) {
@@ -107,6 +126,23 @@ fn take_instant_steps(edit scheduler: PlainScheduler, edit processes: List<Plain
       some(:fork(name, steps)) => {
         scheduler.fork(processes.size)
         processes.push(new_process(name, steps))
+        note_start(edit processes, processes.size - 1)
+      }
+      some(:kill(name)) => if named(name, scheduler, processes) is some(target) {
+        scheduler.kill(target)
+        processes[target].wakes_at = none
+        processes[target].report.exited_at = scheduler.now
+        processes[target].report.was_killed = true
+      }
+      some(:stop(name)) => if named(name, scheduler, processes) is some(target) {
+        _ = scheduler.stop(target)
+        processes[target].waited = 0
+      }
+      some(:resume(name)) => if named(name, scheduler, processes) is some(target) {
+        _ = scheduler.resume(target)
+      }
+      some(:renice(name, nice)) => if named(name, scheduler, processes) is some(target) {
+        scheduler.renice(target, nice)
       }
     }
   }
@@ -114,9 +150,9 @@ fn take_instant_steps(edit scheduler: PlainScheduler, edit processes: List<Plain
 
 test "a run agrees with one that's made a tick at a time" (seed: u32) {
   var rng = random.new(seed), scripts = List<Script>()
-  for number in 0..rng.below(6) {
-    steps = random_steps(edit rng, true)
-    scripts.push(Script { name: "{number}", steps, nice: rng.below(9) - 4, start: rng.below(20) })
+  for _ in 0..rng.below(6) {
+    (name, steps) = (random_name(edit rng), random_steps(edit rng, true))
+    scripts.push(Script { name, steps, nice: rng.below(9) - 4, start: rng.below(20) })
   }
 
   until = rng.below(300)
