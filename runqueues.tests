@@ -714,7 +714,25 @@ test "no call walks a million tasks" {
   expect scheduler.now == 5 * count
 }
 
-// The test above hardly ever swaps the arrays, and is never idle. Each pass of this one swaps them
+test "no job control walks a million tasks, in either array" {
+  set_time_limit(120s)
+  count = 1_000_000
+  var scheduler = with_load(count, Settings {})
+  _ = scheduler.run_slices(count / 2)
+
+  // This stride comes to every id once, and seldom at an end of its queue.
+  for step in 0..count {
+    id = u32(step * 7919 % count)
+    scheduler.renice(id, 1)
+    expect scheduler.stop(id) and scheduler.resume(id)
+    scheduler.tick()
+    scheduler.kill(id)
+  }
+
+  expect scheduler.current() is none
+}
+
+// The tests above hardly ever swap the arrays, and are never idle. Each pass of this one swaps them
 // in every way that there is. Its two tasks are in the middle, so that a search from either end is
 // long.
 test "no swap or idle tick walks a million sleeping tasks" {

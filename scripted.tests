@@ -208,6 +208,19 @@ test "every wakeup of a long run is reported, with the delay that the timeline s
   expect report.tasks[0].wakeup_delays == delays
 }
 
+test "finding a name doesn't walk the tasks that have ended" {
+  set_time_limit(120s)
+  steps: List<Step> = [
+    :fork("job", [:run(9)]),
+    :kill("job"),
+    :stop("job"),
+    :sleep(1, :event),
+    :repeat,
+  ]
+  report = run([Script { name: "shell", steps }], until: 300_000)
+  expect report.tasks.count(task => task.was_killed) == 300_001
+}
+
 test "the longest times don't overflow" {
   longest = Int.max_value()
   sleeper = Script { name: "a", steps: [:run(1), :sleep(longest, :event)] }

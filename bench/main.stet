@@ -41,6 +41,22 @@ fn main() {
       _ = scheduler.wake(id)
     })
 
+    // The stride takes these to tasks all over the table.
+    var target = 0
+    time_calls("stop, renice and resume", tasks, (edit scheduler) => {
+      target = (target + 7919) % tasks
+      id = u32(target)
+      _ = scheduler.stop(id)
+      scheduler.renice(id, if scheduler.nice(id) == 0 { 1 } else { 0 })
+      _ = scheduler.resume(id)
+    })
+
+    time_calls("kill and spawn", tasks, (edit scheduler) => {
+      target = (target + 7919) % tasks
+      scheduler.kill(u32(target))
+      scheduler.spawn(u32(target))
+    })
+
     var spare = u32(tasks)
     time_calls("fork and exit", tasks, (edit scheduler) => {
       scheduler.fork(spare)

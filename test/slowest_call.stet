@@ -7,9 +7,13 @@ import runqueues { Scheduler, Settings, TaskId }
 
 const count = 1_000_000
 
-// These two are in the middle, so that a search from either end is long.
+// These are in the middle, so that a search from either end is long.
 const sleeper: TaskId = 500_000
 const unused: TaskId = 500_001
+const bystander: TaskId = 500_002
+
+// In a crowd, the first task has waited longest, or else it's running.
+const oldest: TaskId = 0
 
 // What the other tasks are doing. `all_expired` leaves one task active, so that it can end the
 // round. `all_children` were forked by the current task.
@@ -26,6 +30,9 @@ type Call =
   | sleep
   | wake
   | wake_refused
+  | kill
+  | stop_and_resume
+  | renice
   | tick
   | advance
 
@@ -41,6 +48,14 @@ fn make(call: Call, edit scheduler: Scheduler) -> Int fails runqueues.Refusal {
     :sleep => scheduler.sleep(:disk)
     :wake => _ = scheduler.wake(sleeper)
     :wake_refused => _ = scheduler.wake(unused)
+    :kill => for id in targets(scheduler) {
+      if scheduler.has(id) { scheduler.kill(id) }
+    }
+    :stop_and_resume => for id in targets(scheduler) {
+      _ = scheduler.stop(id)
+      _ = scheduler.resume(id)
+    }
+    :renice => for id in targets(scheduler) { scheduler.renice(id, 7) }
     :tick => scheduler.tick()
     :advance => _ = scheduler.advance(1000)
   }
@@ -48,11 +63,21 @@ fn make(call: Call, edit scheduler: Scheduler) -> Int fails runqueues.Refusal {
   0
 }
 
+fn targets(scheduler: Scheduler) -> [TaskId; 4] {
+  [bystander, oldest, sleeper, scheduler.current() else sleeper]
+}
+
 fn read_all(scheduler: Scheduler, id: TaskId) -> Int {
-  flags = [scheduler.has(id), scheduler.is_starving(), scheduler.array_of(id) is none]
+  flags = [
+    scheduler.has(id),
+    scheduler.is_stopped(id),
+    scheduler.is_starving(),
+    scheduler.array_of(id) is none,
+  ]
   flags.count(flag => flag)
     + scheduler.slice_left(id)
     + (scheduler.bonus(id) else 0)
+    + (scheduler.nice(id) else 0)
     + (scheduler.current() else 0)
 }
 
