@@ -34,21 +34,30 @@ pub proof fn a_starving_round_gains_no_ticks(before: Scheduler, after: Scheduler
 
   claim after.ticks_left() <= before.ticks_left() - (after.now - before.now)
 
-  if before.current() is some(running) {
-    prove every receiver: TaskId {
-      if after.has_shared_ticks(running, receiver, before) {
+  sharing_creates_no_tick(before, after)
+}
+
+pub proof fn sharing_creates_no_tick(before: Scheduler, after: Scheduler) {
+  require after.now >= before.now, after.has_gained_no_ticks(before)
+
+  claim after.ticks_left() <= before.ticks_left() - (after.now - before.now)
+
+  prove every giver: TaskId {
+    every receiver: TaskId {
+      if after.has_shared_ticks(giver, receiver, before) {
         after.ticks_left() <= before.ticks_left() - (after.now - before.now)
       }
-    } by {
-      ticks_add_up(before, after, running, receiver, 1 << 32)
     }
+  } by {
+    ticks_add_up(before, after, giver, receiver, 1 << 32)
   }
 }
 
-// Whether a task ran for a tick or more, or else slept or exited. It isn't enough to be chosen, and
-// then preempted at once.
+// Whether a task ran for a tick or more, or else slept, ended or was stopped. It isn't enough to be
+// chosen, and then preempted at once.
 pub spec fn Scheduler.has_served(self, id: TaskId, before: Scheduler) -> Bool {
-  before.current() == id and (@now > before.now or not @is_runnable(id))
+  (before.current() == id and @now > before.now)
+    or (before.is_runnable(id) and not @is_runnable(id))
 }
 
 // What one call may do to the round, and to the tasks that are waiting in it.
@@ -73,18 +82,14 @@ spec fn Scheduler.has_begun_a_round(self, before: Scheduler) -> Bool {
 
 // No call forgets any of a task's wait, so `is_valid` has the round starving within two limits.
 spec fn Scheduler.has_continued_the_round(self, before: Scheduler) -> Bool {
-  running = before.current() else return false
-  @round.began_at == before.round.began_at
+  before.current() is not none
+    and @round.began_at == before.round.began_at
     and (every id: TaskId {
       if before.is_runnable(id) and not @has_served(id, before) {
         @array_of(id) == before.array_of(id) and @wait_began_at(id) == before.wait_began_at(id)
       }
     })
-    and if @is_starving() {
-      @has_gained_no_ticks(running, before)
-    } else {
-      not before.is_starving()
-    }
+    and if @is_starving() { @has_gained_no_ticks(before) } else { not before.is_starving() }
 }
 
 // The latest that the round can go without starving, while a task waits.
@@ -92,22 +97,22 @@ spec fn Scheduler.starves_by(self, id: TaskId, limit: Ticks) -> Int {
   @wait_began_at(id) + if @array_of(id) == :expired { limit } else { 2 * limit }
 }
 
-spec fn Scheduler.has_gained_no_ticks(self, running: TaskId, before: Scheduler) -> Bool {
-  @slice_left(running) <= before.slice_left(running) - (@now - before.now) and every id: TaskId {
-    @slice_left(id) <= before.slice_left(id) or @has_shared_ticks(running, id, before)
+pub spec fn Scheduler.has_gained_no_ticks(self, before: Scheduler) -> Bool {
+  any giver: TaskId {
+    any receiver: TaskId { @has_shared_ticks(giver, receiver, before) }
   }
 }
 
-// Whether the running task has paid for the time and for what its child or its parent has gained,
-// and nobody else has gained any ticks. If it gave none away, then it's the receiver itself.
+// Whether one task has paid for the time and for what its child or its parent has gained, and
+// nobody else has gained any ticks. If it gave none away, then it's the receiver itself.
 spec fn Scheduler.has_shared_ticks(
   self,
-  running: TaskId,
+  giver: TaskId,
   receiver: TaskId,
   before: Scheduler,
 ) -> Bool {
-  given = if receiver == running { 0 } else { @slice_left(receiver) - before.slice_left(receiver) }
-  @slice_left(running) + given <= before.slice_left(running) - (@now - before.now)
+  given = if receiver == giver { 0 } else { @slice_left(receiver) - before.slice_left(receiver) }
+  @slice_left(giver) + given <= before.slice_left(giver) - (@now - before.now)
     and every id: TaskId { id == receiver or @slice_left(id) <= before.slice_left(id) }
 }
 
@@ -192,16 +197,16 @@ proof fn no_call_puts_off_a_turn(
 proof fn ticks_add_up(
   before: Scheduler,
   after: Scheduler,
-  running: TaskId,
+  giver: TaskId,
   receiver: TaskId,
   end: Int,
 ) {
   require 0 <= end <= 1 << 32,
     after.now >= before.now,
-    after.has_shared_ticks(running, receiver, before)
+    after.has_shared_ticks(giver, receiver, before)
   decreases end
 
-  spec given = if receiver == running {
+  spec given = if receiver == giver {
     0
   } else {
     after.slice_left(receiver) - before.slice_left(receiver)
@@ -210,9 +215,9 @@ proof fn ticks_add_up(
   claim after.ticks_below(end)
     <= before.ticks_below(end)
       + (if receiver < end { given } else { 0 })
-      - (if running < end { given + after.now - before.now } else { 0 })
+      - (if giver < end { given + after.now - before.now } else { 0 })
 
-  if end > 0 { ticks_add_up(before, after, running, receiver, end - 1) }
+  if end > 0 { ticks_add_up(before, after, giver, receiver, end - 1) }
 }
 
 proof fn round_has_few_ticks(state: Scheduler, most_tasks: Size) {
