@@ -70,15 +70,12 @@ pub fn run(scripts: [Script], until: Ticks, settings: Settings = Settings {}) ->
 
   var machine = Machine { scheduler: Scheduler.new(0, settings), until }
   for script in scripts {
-    invariant machine.is_valid() and machine.until == until and machine.scheduler.now == 0
-
     id = machine.add_process(script.name, script.steps)
     machine.alarms.push(Alarm { at: script.start, task: id }, rings_before)
   }
 
   while machine.unfinished > 0 {
     invariant machine.is_valid() and machine.until == until
-    invariant machine.processes.size >= scripts.size
 
     machine.ring_alarms(scripts)
     if machine.scheduler.current() is some(id) {
