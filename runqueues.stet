@@ -298,6 +298,7 @@ pub fn Scheduler.sleep(edit self, reason: Reason) fails Refusal {
   @tasks[id].state = :asleep(reason)
   @tasks[id].slept_at = @now
   @dequeue(id)
+  prove @arrays.is_empty(:active) == before.is_last_active(id)
   @swap_if_spent()
 }
 
@@ -466,30 +467,19 @@ pub fn Scheduler.advance(edit self, most: Ticks) -> Ticks {
   @now += ran
   spec starves = before.is_starving() or before.is_anyone_overdue_at(@now)
   prove if before.is_valid() and starves { before.starves_someone_by(@now) }
-  if task.slice > 0 {
-    task.ready_since = @now
-    @waits.move_to_back(id, 0)
-    prove if before.is_valid() { @has_waits_in_order() }
-    prove if before.is_valid() {
-      every other: TaskId {
-        @is_overdue_at(other, @now) == (other != id and before.is_overdue_at(other, @now))
-      }
+  task.ready_since = @now
+  is_spent = task.slice == 0
+  if is_spent { @dequeue(id) } else { @waits.move_to_back(id, 0) }
+  prove if before.is_valid() { @has_waits_in_order() }
+  prove if before.is_valid() {
+    every other: TaskId {
+      @is_overdue_at(other, @now) == (other != id and before.is_overdue_at(other, @now))
     }
+  }
 
-    @check_waits()
-    prove if before.is_valid() { @is_starving() == starves }
-    prove if before.is_valid() { @is_valid() }
-  } else {
-    @dequeue(id)
-    prove if before.is_valid() { @has_waits_in_order() }
-    prove if before.is_valid() {
-      every other: TaskId {
-        @is_overdue_at(other, @now) == (other != id and before.is_overdue_at(other, @now))
-      }
-    }
-
-    @check_waits()
-    prove if before.is_valid() { @is_starving() == starves }
+  @check_waits()
+  prove if before.is_valid() { @is_starving() == starves }
+  if is_spent {
     @give_new_slice(id, may_stay_active: @settings.is_interactive(@tasks[id].credit))
     prove @arrays.only_moved(id, before.arrays)
     prove if before.is_valid() { @has_waits_in_order() }
@@ -528,6 +518,9 @@ fn Scheduler.add_task(edit self, id: TaskId, task: Task) {
 
 fn Scheduler.end_task(edit self, id: TaskId) {
   spec before = old self
+  spec was_valid = before.is_valid() and before.has(id)
+
+  claim if was_valid { @is_valid() and @has_ended(id, before) }
 
   if @parent_of(id) is some(parent) {
     // An expired parent has no room, since its next slice is full already.
@@ -535,29 +528,16 @@ fn Scheduler.end_task(edit self, id: TaskId) {
     @tasks[parent].slice += min(@slice_left(id), room)
   }
 
+  prove if was_valid { @has_waits_in_order() }
   if @array_of(id) is not none { @dequeue(id) }
   @tasks[id].state = :unused
-  prove if before.is_valid() and before.has(id) { @has_waits_in_order() }
-  prove if before.is_valid() and before.has(id) {
-    @arrays.is_empty(:active) == before.is_last_active(id)
-  }
-
-  prove if before.is_valid() and before.has(id) {
-    @has_shared_ticks(id, before.parent_of(id) else id, before)
-  }
-
-  prove if before.is_valid() and before.has(id) {
-    @runnable_count == @tasks.count(task => task.is_runnable())
+  prove if was_valid {
+    @has_waits_in_order()
+      and @arrays.is_empty(:active) == before.is_last_active(id)
+      and @has_shared_ticks(id, before.parent_of(id) else id, before)
   }
 
   @swap_if_spent()
-  prove if before.is_valid() and before.has(id) { @is_valid() }
-  prove if before.is_valid() and before.has(id) { @has_kept_the_parents(before) }
-  prove if before.is_valid() and before.has(id) {
-    @has_begun_a_round(before) or @has_gained_no_ticks(before)
-  }
-
-  prove if before.is_valid() and before.has(id) { @follows(before) }
 }
 
 // The task that forked this one, unless it has ended.
@@ -594,8 +574,8 @@ fn Scheduler.swap_if_spent(edit self) {
   }
 }
 
-// Starves the round if a task has waited too long. While any task is expired, its wait bounds the
-// round, so the active ones may wait two limits.
+// Starves the round if a task has waited too long. While some task is expired, the limit is for
+// its wait, and the active ones may wait two.
 fn Scheduler.check_waits(edit self) {
   spec before = old self
 
