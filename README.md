@@ -25,6 +25,10 @@ fn main() {
 A script can also have a `nice` value and a `start` time. Each task's report has its longest wait
 too, since a task that's expired in the middle of its work is held up without any wakeup.
 
+The steps `:kill(name)`, `:stop(name)`, `:resume(name)` and `:renice(name, nice)` take no time. They act
+on the task with that name that started last, of those that haven't ended. A killed task's report has
+`was_killed` beside `exited_at`. Stopped time is no part of any wait or wakeup delay.
+
 demo/main.stet charts a longer run, with 50 ticks to a column. Build it with
 `stet build demo/main.stet -o tmp/demo`, and run `tmp/demo`.
 
@@ -56,16 +60,20 @@ fn main() {
 | `spawn(id, nice)` | Adds a task. |
 | `fork(child)`, `sleep(reason)`, `exit()` | Act for the current task. |
 | `wake(id)` | Wakes a task, or returns false if it wasn't asleep. |
+| `kill(id)` | Ends any task, as if it had exited. |
+| `stop(id)`, `resume(id)` | Keep a task off the processor, and let it back. Each returns false if there's nothing to do. |
+| `renice(id, nice)` | Gives any task another nice value. |
 | `tick()` | Charges a tick to the current task. |
 | `advance(most)` | Charges many at once, stops at the end of the slice, and returns how many passed. |
-| `current()`, `has(id)`, `array_of(id)`, `slice_left(id)`, `bonus(id)`, `is_starving()`, `now` | Read the state. |
+| `current()`, `has(id)`, `array_of(id)`, `slice_left(id)`, `bonus(id)`, `nice(id)`, `is_stopped(id)`, `is_starving()`, `now` | Read the state. |
 | `grow_to(capacity)` | Makes room for more ids. Only this and `new` allocate. |
 
 A bad id, or acting for the current task when there's none, fails with a `Refusal`.
 
-bench/main.stet times the calls. On one x86-64 core, a tick took 5 ns. A task switch, a sleep with its
-wakeup or a fork with an exit took 15 to 20 ns with ten tasks or a thousand, and up to about 90 ns
-with a million, whose table is some 50 MB.
+bench/main.stet times the calls. On one x86-64 core, a tick took 4 ns. A task switch, a sleep with its
+wakeup, a fork with an exit, a kill with a spawn, or a stop, a renice and a resume together took 10 to
+25 ns, with ten tasks or a million. Cache misses add to that in a large table, which takes about 90
+bytes a task.
 
 ## How it schedules
 The numbers are the defaults, for a tick of 1 ms. `Settings` changes the four that are named here.
@@ -79,14 +87,19 @@ The numbers are the defaults, for a tick of 1 ms. `Settings` changes the four th
   A disk wait counts half, and can't raise it above 1.
 - **An interactive task,** one with a bonus of 2 or more, gets its next slice in the active array,
   until the round starves. That happens when an expired task has waited past the round's limit. If
-  none has expired, such a wait at the back of the active array counts too. No task waits more than
+  none is expired, such a wait in the active array counts too. No task waits more than
   two limits in a round without starving it.
 - **A round's limit** is 1000 ticks (`starvation_limit`) for up to 5 tasks (`tasks_per_limit`), and
   grows in proportion beyond that, so it's 6400 for 32. It counts the tasks that can run as the round's
   first tick begins. Nothing later in the round changes it, so a load that arrives in the middle of a
   round can still hold up typing in that round.
 - **A fork** gives the child half of what's left of the parent's slice, rounded down.
-- **An exit** gives what's left of a forked task's slice to its parent, up to the parent's full slice.
+- **An exit or a kill** gives what's left of a forked task's slice to its parent, up to the parent's full
+  slice.
+- **A stopped task** is in neither array, and isn't waiting. It keeps its slice and its bonus, and is
+  resumed in the array that it left. Stopping and sleeping are independent.
+- **A renice** cuts what's left of a slice to the new full one, and never raises it. The task goes
+  behind its new equals in the same array, and its wait goes on.
 
 NOTES.md has the finer points.
 
@@ -94,14 +107,19 @@ NOTES.md has the finer points.
 Of a `Scheduler`, after any series of calls:
 - **A fork creates no tick.** The parent's and the child's ticks for this round add up to exactly what
   the parent had, and no other task's have changed.
-- **An exit creates no tick, and gives ticks only to the task that forked it.** An active or sleeping
-  parent gets what was left, up to its full slice, and keeps its place, priority and bonus. An expired
-  parent gets nothing, and nor does a later task with an exited parent's id. Once 2^64 - 1 tasks have
-  been made, a newer child's ticks may be dropped instead.
+- **An exit or a kill creates no tick, and gives ticks only to the task that forked it.** The parent
+  gets what was left, up to its full slice, and keeps its place, priority and bonus. An expired task,
+  stopped or not, neither gives nor gets any, and a later task with an ended parent's id gets none. Once
+  2^64 - 1 tasks have been made, a newer child's ticks may be dropped instead.
 - **Running spends the slice, and sleeping keeps it.** Each tick that a task runs comes out of its
   slice, and a sleep and a wakeup leave the slice as it was. A task gets a new slice only when it's
-  spawned, when it has used up its last one, or for the next round if a fork left it nothing. No call
-  but an exit changes any other task's slice.
+  spawned, when it has used up its last one, or for the next round if a fork left it nothing. Otherwise
+  only its own fork, a child's end or a renice changes what it has left.
+- **A stopped task never runs,** and stays stopped until it's resumed or killed, even if it's woken. A
+  stop and a resume keep its slice, and its sleep if it's in one. It returns to the array that it left.
+- **No kill, stop, resume or renice adds a tick to a round or changes a bonus.** A renice cuts a slice
+  to the new full one and no further, and leaves the task in its array with its wait going on. An expired
+  task's next slice is for the new value. The same value changes nothing.
 - **Each round has one limit,** set by the rule above as its first tick begins. A limit beyond the
   clock's range is never reached.
 - **The round's limit holds.** Once an expired task has waited past it, a task that uses up its
@@ -109,16 +127,17 @@ Of a `Scheduler`, after any series of calls:
 - **A round doesn't starve early.** Until some task has waited past the limit without a tick, an
   interactive task gets its next slice in the active array, and a spawned task starts there.
 - **Nor does it starve late.** Once any task has waited more than two limits within a round, that round
-  is starving.
-- **Nobody is lost.** Every task that exists and isn't asleep is in one of the arrays, and the
-  processor is idle only if there's no such task.
+  is starving. It starves at exactly the tick that NOTES.md gives, and stays so until it ends.
+- **Nobody is lost.** Every task that exists and is neither asleep nor stopped is in one of the arrays,
+  and the processor is idle only if there's no such task.
 - **Nobody waits for ever.** A starving round gains no ticks. A task that could run gets a tick, or
-  sleeps or exits, within three times the largest limit of the rounds that it waits in, plus four base
-  slices for each task. That counts the most tasks, asleep or not, that exist at once. waiting.stet has
-  the proof.
-- **The most urgent active task runs, and equals take turns.** A task that starts, wakes or gets a new
-  slice is queued behind its equals, at the priority that the formula gives it then, and keeps that
-  place. A new or woken task preempts only a less urgent one, and a child never preempts its parent.
+  sleeps, ends or is stopped, within three times the largest limit of the rounds that it waits in, plus
+  four base slices for each task. That counts the most tasks that exist at once, even if they can't run.
+  waiting.stet has the proof.
+- **The most urgent active task runs, and equals take turns.** A task that starts, wakes, gets a new
+  slice, is resumed or is reniced is queued behind its equals, at the priority that the formula gives it
+  then, and keeps that place. A new, woken or resumed task preempts only a less urgent one, and a child
+  never preempts its parent.
 - **A task is credited for its own sleep,** by its length and reason, and debited for the ticks that
   it runs. A sleep never lowers a bonus, and a disk wait never makes a task interactive. A disk wait
   earns less than another sleep of the same length, unless neither earns anything. No sleep earns
@@ -130,21 +149,20 @@ Of a `Scheduler`, after any series of calls:
 
 Of a scripted run that returns a report:
 - **The timeline has every tick once,** from 0 until the time given, or until all the tasks have
-  exited. Each task's `ran` is the total of its spans.
+  ended. Each task's `ran` is the total of its spans.
 
 ## What's only tested
-- That no call walks the task list. None but `new` and `grow_to` has a loop. Two tests make millions
-  of calls, on a million runnable tasks and on a million sleeping ones, which a walk couldn't finish
-  in time. test/slowest_call.stet times single calls, swaps included, to catch a walk that's rare.
+- That no call walks the task list. None but `new` and `grow_to` has a loop. Three tests make millions
+  of calls, on a million runnable tasks or a million sleeping ones, which a walk couldn't finish in
+  time. test/slowest_call.stet times single calls, swaps included, to catch a walk that's rare.
 - The formulas' exact numbers: the slice for a nice value, what a sleep earns, and the bonus and the
-  priority that come of it. The proofs use the same formulas as the code. Also the exact tick at
-  which a wait in the active array makes a round starve. Random calls are compared with a plain
-  scheduler.
+  priority that come of it. The proofs use the same formulas as the code. Random calls are compared
+  with a plain scheduler.
 - That typing never stops beside up to 255 computations that start with it, and that a shell's commands
   run at once beside 8.
-- The rest of `scripted`: that tasks follow their steps, that each span names the task that was
-  chosen, the wakeup delays and longest waits, and that a run ends and is refused only for an endless
-  loop. Random scripts are compared with a run that's made a tick at a time.
+- The rest of `scripted`: that tasks follow their steps, which task a name means, that each span names
+  the task that was chosen, the wakeup delays and longest waits, and that a run ends and is refused only
+  for a loop that takes no time. Random scripts are compared with a run that's made a tick at a time.
 
 ## What's checked at run time
 Taking a `Scheduler`'s clock past 2^63 - 1 ticks panics, as does making a `Nice`, a capacity or a
