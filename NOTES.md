@@ -1,11 +1,10 @@
 # Notes
 
 ## Open questions about the spec
-- **Should a short stop really end a wait?** The ticket says so, and it does. So a task that's stopped
-  and resumed more often than once a limit never starves a round, and busy interactive tasks can keep
-  it off the processor for as long as that goes on. That would matter to a throttle built on `stop`.
-- **Is a script that only stops itself an endless loop?** Its steps take no time, so `repeat` refuses
-  it, even if time passed while it was stopped. A `run` or a `sleep` of one tick in the loop is enough.
+- **Is it right that a wakeup in a starving round gives no ticks back?** The ticket makes no such
+  exception, but rule 5 needs one. Without it, two tasks that run and sleep in turn never use up their
+  slices, so the round never ends and an expired task waits for ever. The price is that a player can
+  still expire in the middle of a frame, once a round starves.
 
 ## Rules that must always hold
 1. Forking divides the parent's remaining slice. No fork, exit, kill, stop, resume or renice adds a
@@ -20,6 +19,8 @@
 6. Sleeping never costs a task its bonus, and a disk wait earns less than another sleep as long.
 7. The timeline accounts for every tick once, and every wakeup's delay is reported.
 8. A stopped task never runs. No kill, stop, resume or renice raises a bonus.
+9. A wakeup never shortens a slice, never takes it past the full one, and never adds more ticks than
+   the task slept. It changes no other task's slice. A disk wait adds no tick.
 
 ## Other rules that a user would notice
 - A task's priority is worked out when it's queued: at its start, its wakeup, the end of its slice, a
@@ -29,17 +30,22 @@
   tasks don't count toward it.
 - A task that's spawned in a starving round starts in the expired array.
 - A task's wait begins at the latest of its last tick, its start, its wakeup, its resume and the start
-  of the round. A kill or a stop ends it. A renice doesn't, and nor does being chosen without a tick.
+  of the round. A kill ends it, and so does a stop, however short. A renice doesn't, and nor does being
+  chosen without a tick.
 - **Exactly when a round starves:** at the end of the first tick after which an expired task has waited
   more than the limit, or an active one more than two limits. One limit is enough for an active task too
   if the expired array was empty during that tick. No call but `tick` and `advance` starves a round.
 - The arrays swap whenever a call leaves the active one empty. So an expired task that's resumed
   while the processor is idle runs at once.
 - A sleeping task keeps the rest of its slice, and wakes into the active array, even in a starving round.
+- A wakeup from a sleep for an event adds a tick to the slice for each tick slept, up to the full slice
+  for the task's nice value at the wakeup. The rest of the sleep isn't saved for later.
+- If the round is starving at the wakeup, it adds none, then or later, even if the task is stopped. It
+  makes no difference whether a round starved earlier in the sleep. The bonus is earned either way.
 - A stopped task keeps its slice and its bonus, and is resumed behind its equals in the array that it
   left, however many rounds have passed. If that's the expired one, it counts as expired meanwhile.
-- Stopping and sleeping are independent. A sleep earns up to its wakeup, stopped or not, and a task can
-  run again once it has been both woken and resumed.
+- Stopping and sleeping are independent. A sleep earns its bonus and its ticks up to its wakeup, stopped
+  or not, and a task can run again once it has been both woken and resumed.
 - A renice to another value cuts a slice to the new full one, and never raises it. An expired task's next
   slice is for the new value. The task stays in its array, behind its new equals.
 - A child inherits its parent's nice value and bonus, and the parent keeps the processor.
@@ -60,4 +66,4 @@
   If the task is killed or the run ends first, it's reported as unfinished, even if it's 0.
 - A stopped task hasn't ended, so a run that never resumes or kills it lasts until `until`.
 - A scripted run fails with `EndlessLoop` if a task reaches `repeat` without having run or slept for
-  any time.
+  any time. Time that it was stopped for doesn't count, so a script that only stops itself is refused.
