@@ -70,6 +70,10 @@ fn main() {
 
 A bad id, or acting for the current task when there's none, fails with a `Refusal`.
 
+**`stop` and `resume` make a poor throttle, so use `renice` to slow a job down.** A stop ends a task's
+wait, however short it is, and an expired task misses any round that begins while it's stopped. Beside
+one computation, a job that's stopped for 30 ticks in each 100 can get next to no time.
+
 bench/main.stet times the calls. On one x86-64 core, a tick took 4 ns. A task switch, a sleep with its
 wakeup, a fork with an exit, a kill with a spawn, or a stop, a renice and a resume together took 10 to
 25 ns, with ten tasks or a million. Cache misses add to that in a large table, which takes about 90

@@ -168,10 +168,27 @@ test "a task can name itself, and a name that nobody has does nothing" {
   expect report.tasks[0].exited_at == 13 and report.tasks[0].was_killed
 }
 
+test "stop and resume make a poor throttle, and renice a good one" {
+  // Each round begins while the job is stopped, so it never has a second slice.
+  throttle: List<Step> = [:sleep(65, :event), :stop("job"), :sleep(30, :event), :resume("job")]
+  (steps, ran): (List<Step>, Ticks) =
+    each((throttle + [:sleep(5, :event), :repeat], 100), ([:renice("job", 10)], 20_000))
+
+  report = run([hog("job"), hog("rival"), shell(steps)], until: 60_000)
+  expect report.tasks[0].ran == ran
+}
+
 test "a loop that takes no time is refused" {
   step = each(Step.run(0), :sleep(0, :event), :fork("child", [:run(1)]), :resume("spinner"))
   spinner = Script { name: "spinner", steps: [step, :repeat, :run(1)] }
   expect run([spinner], until: 10) fails EndlessLoop { name: "spinner" }
+}
+
+test "a script that only stops itself is an endless loop, even if time passes meanwhile" {
+  spinner = Script { name: "spinner", steps: [:stop("spinner"), :repeat] }
+  expect run([spinner, shell([:resume("spinner")])], until: 10) fails EndlessLoop {
+    name: "spinner",
+  }
 }
 
 test "a loop is allowed if it takes a tick, running or asleep" {
