@@ -101,6 +101,14 @@ internal fn Settings.credit_after_sleep(
   if credit >= ceiling { credit } else { credit + min(earned, ceiling - credit) }
 }
 
+// A sleep for an event gives back a tick of the slice for each tick slept, and a disk wait none.
+internal fn slice_after_sleep(left: Ticks, full: Ticks, slept: Ticks, reason: Reason) -> Ticks {
+  match reason {
+    :event => left + min(slept, full - left)
+    :disk => left
+  }
+}
+
 internal fn credit_after_running(credit: Ticks, ran: Ticks) -> Ticks { max(credit - ran, 0) }
 
 pub proof fn disk_waits_earn_less(settings: Settings, credit: Ticks, slept: Ticks) {

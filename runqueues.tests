@@ -90,19 +90,80 @@ fn Scheduler.nap(edit self, ticks: Ticks, reason: Reason) {
   expect @wake(id)
 }
 
-test "a task that has earned a bonus preempts on waking, with the slice that it had left" {
+test "a task that has earned a bonus preempts on waking, with its slice refilled" {
   var scheduler = with_tasks([0, 0])
   _ = scheduler.advance(10)
   scheduler.nap(250, :event)
-  expect scheduler.bonus(0) == 2 and scheduler.current() == 0 and scheduler.slice_left(0) == 90
+  expect scheduler.bonus(0) == 2 and scheduler.current() == 0 and scheduler.slice_left(0) == 100
 }
 
-test "a sleep doesn't refill a slice, however many rounds go by" {
-  (ticks, reason) = (each(0, 1, 5000), each(Reason.all))
+test "only a sleep for an event refills a slice, however many rounds go by" {
+  (ticks, refilled) = each((0, 1), (1, 2), (98, 99), (99, 100), (100, 100), (5000, 100))
+  reason = each(Reason.all)
   var scheduler = with_tasks([0, 0, 0])
   _ = scheduler.advance(99)
   scheduler.nap(ticks, reason)
-  expect scheduler.slice_left(0) == 1
+  expect scheduler.slice_left(0) == if reason is :event { refilled } else { 1 }
+}
+
+test "a sleep gives its ticks back once, and those beyond the full slice aren't saved" {
+  var scheduler = with_tasks([0])
+  _ = scheduler.advance(30)
+  scheduler.nap(10, :event)
+  expect scheduler.slice_left(0) == 80 and not scheduler.wake(0) and scheduler.slice_left(0) == 80
+  scheduler.nap(500, :event)
+  expect scheduler.slice_left(0) == 100 and scheduler.bonus(0) == 4
+  _ = scheduler.advance(30)
+  scheduler.nap(0, :event)
+  expect scheduler.slice_left(0) == 70
+}
+
+test "a disk wait gives nothing back, even at the next wakeup" {
+  var scheduler = with_tasks([0])
+  _ = scheduler.advance(30)
+  scheduler.nap(500, :disk)
+  expect scheduler.slice_left(0) == 70
+  scheduler.nap(0, :event)
+  expect scheduler.slice_left(0) == 70
+}
+
+test "a sleep refills a slice up to the full one for the nice value at the wakeup" {
+  (nice, left) = each((-20, 200), (10, 50))
+  var scheduler = with_tasks([0])
+  _ = scheduler.advance(30)
+  scheduler.sleep(:event)
+  scheduler.renice(0, nice)
+  _ = scheduler.advance(each(300, Int.max_value() - 30))
+  expect scheduler.wake(0) and scheduler.slice_left(0) == left
+}
+
+test "a stopped sleeper gets its ticks at its wakeup, and none for being stopped" {
+  var scheduler = with_tasks([0])
+  _ = scheduler.advance(60)
+  scheduler.sleep(:event)
+  expect scheduler.stop(0) and scheduler.advance(25) == 25 and scheduler.wake(0)
+  expect scheduler.is_stopped(0) and scheduler.slice_left(0) == 65
+  expect scheduler.advance(300) == 300 and scheduler.resume(0)
+  expect scheduler.current() == 0 and scheduler.slice_left(0) == 65
+}
+
+test "a parent's sleep takes nothing from its child" {
+  var scheduler = with_tasks([0])
+  scheduler.fork(1)
+  scheduler.nap(20, :event)
+  expect scheduler.slice_left(0) == 70 and scheduler.current() == 1
+  expect scheduler.slice_left(1) == 30
+  scheduler.exit()
+  expect scheduler.current() == 0 and scheduler.slice_left(0) == 100
+}
+
+test "a task that gets ticks back still waits its turn, and then runs for them" {
+  var scheduler = with_tasks([0, 0])
+  _ = scheduler.advance(90)
+  scheduler.nap(40, :event)
+  expect scheduler.slice_left(0) == 50 and scheduler.bonus(0) == -1
+  expect scheduler.current() == 1 and scheduler.slice_left(1) == 60
+  expect scheduler.advance(60) == 60 and scheduler.current() == 0 and scheduler.advance(100) == 50
 }
 
 test "a task that wakes at the running task's priority waits its turn" {
@@ -204,6 +265,32 @@ test "being chosen and then preempted at once doesn't end a task's wait" {
   }
 
   expect scheduler.is_starving()
+}
+
+// Task 0 has gone to sleep at 60, with 40 ticks left. Task 1 runs, and task 2's wait starves the
+// round at 101.
+fn with_sleeper_in_a_long_round() -> Scheduler {
+  var scheduler = with_tasks([0, 0, 0], Settings { starvation_limit: 100 })
+  _ = scheduler.advance(60)
+  scheduler.sleep(:event)
+  scheduler
+}
+
+test "a wakeup in a starving round earns its bonus, but gives no ticks back" {
+  (slept, left) = each((40, 80), (41, 40), (70, 40))
+  var scheduler = with_sleeper_in_a_long_round()
+  if each(false, true) { expect scheduler.stop(0) }
+  expect scheduler.advance(slept) == slept and scheduler.is_starving() == (slept > 40)
+  expect scheduler.wake(0) and scheduler.slice_left(0) == left
+  expect scheduler.bonus(0) == if slept < 60 { -1 } else { 0 }
+}
+
+test "a sleep that outlasts a starving round gives ticks back for all of its length" {
+  var scheduler = with_sleeper_in_a_long_round()
+  expect scheduler.advance(50) == 50 and scheduler.is_starving()
+  scheduler.exit()
+  scheduler.exit()
+  expect scheduler.wake(0) and scheduler.slice_left(0) == 90
 }
 
 test "a stream of new tasks can't starve an old one" {

@@ -63,6 +63,23 @@ test "typing isn't held up after a busy second in which nobody waited" {
   expect report.tasks[0].longest_wait == 0 and report.tasks[0].exited_at == 3003
 }
 
+const player = Script { name: "player", steps: [:run(15), :sleep(18, :event), :repeat] }
+
+test "a video player never freezes beside 16 computations" {
+  scripts = [Script { ..player, start: 10_050 }] + List.filled(16, hog("hog"))
+  task = run(scripts, until: 60_000).tasks[0]
+  expect (task.ran, task.longest_wait) == (22_710, 0)
+  expect task.wakeup_delays == List.filled(1513, 0) and task.unfinished_delay is none
+}
+
+// Three players always leave one to run, and each sleeps for longer than it runs.
+test "tasks that sleep in turn can't keep a computation out" {
+  report = run([hog("hog")] + List.filled(3, player), until: 60_000)
+
+  // It waits out the limit, and then at most a slice of each player.
+  expect 1000 < report.tasks[0].longest_wait <= 1000 + 3 * 100
+}
+
 test "the same sleeps wait longer if they're for the disk" {
   reason = each(Reason.all)
   sleeper = Script { name: "sleeper", steps: [:sleep(900, reason), :run(1)] }

@@ -89,6 +89,9 @@ pub fn PlainScheduler.wake(edit self, id: Int) -> Bool {
     }
 
     if earns { task.credit += 1 }
+    if reason is :event and not @is_starving and task.slice < task.full_slice(@settings) {
+      task.slice += 1
+    }
   }
 
   task.sleep = none

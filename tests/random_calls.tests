@@ -142,6 +142,27 @@ test "job control adds no tick to a round, changes no bonus and runs no stopped 
   }
 }
 
+test "a wakeup only lengthens its own task's slice, by no more than it slept for an event" (
+  seed: u32,
+) {
+  var rng = random.new(seed)
+  settings = random_settings(edit rng)
+  var scheduler = Scheduler.new(capacity, settings), event_sleeps = Map<TaskId, Ticks>()
+  for _ in 0..calls_in_a_run {
+    before = copy scheduler
+    call = random_call(edit rng, scheduler)
+    make(call, edit scheduler)
+    if call is :sleep(:event) and before.current() is some(id) { event_sleeps[id] = before.now }
+    if call is :kill(id) { _ = event_sleeps.swap_remove(id) }
+    :wake(woken) = call else continue
+    slept = scheduler.now - (event_sleeps.swap_remove(woken) else scheduler.now)
+    for id in List.filled_by(capacity, id => u32(id)) {
+      gained = scheduler.slice_left(id) - before.slice_left(id)
+      expect 0 <= gained <= if id == woken { slept } else { 0 }
+    }
+  }
+}
+
 test "a task that could run does so by the end of the next round" (seed: u32) {
   var rng = random.new(seed)
   settings = random_settings(edit rng)
