@@ -89,6 +89,9 @@ The numbers are the defaults, for a tick of 1 ms. `Settings` changes the four th
 - **The bonus** starts at 0. It rises by one for each 100 ticks of sleep (`ticks_per_bonus`), and
   falls by one for each 100 of running. It's rounded down, so a new task's first tick takes it to -1.
   A disk wait counts half, and can't raise it above 1.
+- **A sleep for an event gives back a tick of the slice** for each tick slept, up to the full slice, so
+  short bursts between longer sleeps don't add up to an expiry. A disk wait gives nothing back. Nor does
+  a wakeup in a starving round, or else tasks that sleep in turn could keep the round from ever ending.
 - **An interactive task,** one with a bonus of 2 or more, gets its next slice in the active array,
   until the round starves. That happens when an expired task has waited past the round's limit. If
   none is expired, such a wait in the active array counts too. No task waits more than
@@ -116,9 +119,12 @@ Of a `Scheduler`, after any series of calls:
   stopped or not, neither gives nor gets any, and a later task with an ended parent's id gets none. Once
   2^64 - 1 tasks have been made, a newer child's ticks may be dropped instead.
 - **Running spends the slice, and sleeping keeps it.** Each tick that a task runs comes out of its
-  slice, and a sleep and a wakeup leave the slice as it was. A task gets a new slice only when it's
+  slice, and going to sleep leaves the slice as it was. A task gets a new slice only when it's
   spawned, when it has used up its last one, or for the next round if a fork left it nothing. Otherwise
-  only its own fork, a child's end or a renice changes what it has left.
+  only its own fork or wakeup, a child's end or a renice changes what it has left.
+- **A wakeup gives back exactly the ticks slept for an event,** up to the full slice for the task's nice
+  value then, whether or not it's stopped. It gives none for a disk wait, or in a starving round. It never
+  shortens a slice or changes another task's, and one that returns false changes nothing.
 - **A stopped task never runs,** and stays stopped until it's resumed or killed, even if it's woken. A
   stop and a resume keep its slice, and its sleep if it's in one. It returns to the array that it left.
 - **No kill, stop, resume or renice adds a tick to a round or changes a bonus.** A renice cuts a slice
@@ -164,6 +170,8 @@ Of a scripted run that returns a report:
   with a plain scheduler.
 - That typing never stops beside up to 255 computations that start with it, and that a shell's commands
   run at once beside 8.
+- That a video player which runs 15 ticks and sleeps 18 never waits beside 16 computations, when it
+  starts 10,050 ticks after them.
 - The rest of `scripted`: that tasks follow their steps, which task a name means, that each span names
   the task that was chosen, the wakeup delays and longest waits, and that a run ends and is refused only
   for a loop that takes no time. Random scripts are compared with a run that's made a tick at a time.
