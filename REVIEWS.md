@@ -1,0 +1,50 @@
+# Reviews
+
+## 2027-01-09, of 34900e1
+One small bug, in a scripted run's report. None was found in the `Scheduler`.
+
+Settings are the defaults. A computation is `[:run(1000), :repeat]`, an editor is
+`[:sleep(150, :event), :run(3), :repeat]`, and a player is `[:run(15), :sleep(18, :event), :repeat]`.
+
+### What was tried
+All of it ran in an optimized build of a caller that added the package as README.md says.
+- 900,000 random calls and 10,000 random sets of scripts, against a separate model that goes a tick at a
+  time. They had ties, shared names, reused and bad ids, slices of one tick and limits of 0. Every answer
+  agreed, though the model ended a reported wait as the program does, so it couldn't see the bug below.
+- README.md's two examples, its chart, and a caller's own `claim never panics`. All work.
+- A million scripts, steps, forks or kills of one name, each in under a second. Forks nested 10,000 deep,
+  and the largest settings, times and ids.
+- A player at 325 start times, beside 1 to 255 computations. Players, editors and shells beside each other,
+  disk jobs, late loads and a fork bomb.
+
+### Bugs
+**1. `longest_wait` is too short for a task that takes a step and loses the processor without a tick.**
+It changes no timeline or wakeup delay.
+- **Input:** `scripted.run` until 2000, with 8 computations, then a task "job" with the steps
+  `[:renice("job", 10), :run(1)]`, as the `nice` command would have, then 8 more computations.
+- **Right answer:** the job's `longest_wait` is 1600. It can run from 0, and its first tick is at 1600, all
+  in one round. NOTES.md says of what ends a wait, "A renice doesn't, and nor does being chosen without a
+  tick", and README.md says that a reniced task's "wait goes on".
+- **The program** reports 800. If a shell at nice -20 starts at 800 and does that renice instead, the
+  timeline is identical, and it reports 1600.
+- If the owner means a step to end a reported wait, then it's those two sentences that are wrong.
+
+### For the owner to decide
+Each of these follows the documented rules, but could hurt a user.
+1. **Two players freeze for over a second, every six seconds.** Start them at 10,050 and 10,060 beside 16
+   computations, until 60,000. Each freezes 8 times, for 874 to 1168 ticks, and gets about 18,600 ticks
+   where one alone gets 22,710. Add an editor, and it waits up to 656 ticks beside 64 computations and
+   16,920 beside 255, in a run until 300,000. This bears on NOTES.md's open question, about wakeups in a
+   starving round.
+2. **One player freezes beside jobs that pause for the disk.** Start it at 10,050 beside 16 of
+   `[:run(250), :sleep(20, :disk), :repeat]`, until 60,000. It freezes 3 times, for 844 ticks each.
+3. **A load that arrives in the middle of a round holds up typing,** as README.md warns. Start an editor
+   and one computation at 0, and 100 more at 5010. The editor waits 4200 ticks, or 19,700 with 255 more.
+4. **A task that starts with the load may wait out the first round.** An editor that's listed after 255
+   computations waits 25,500 ticks for its first step, where the test lists it first. A player that's
+   listed before 16 computations plays one frame, and then freezes for 1582 ticks.
+5. **A player that runs more than it sleeps gets less than a computation does.** Start one that runs 20 and
+   sleeps 13 at 10,050, beside 16 computations, until 60,000. It gets 1640 ticks, or one frame in a round.
+   One that runs 16 and sleeps 17 gets 24,224.
+6. **`advance(Int.max_value())` runs to the end of a slice, but panics if the processor is idle** and the
+   clock is past 0. That's the documented overflow, but a kernel with no timer due could easily pass it.
