@@ -111,55 +111,70 @@ The numbers are the defaults, for a tick of 1 ms. `Settings` changes the four th
 NOTES.md has the finer points.
 
 ## What's proved
-Of a `Scheduler`, after any series of calls:
+These hold of a `Scheduler` after any series of calls. The numbers that its formulas give for a slice, a
+bonus or a priority are only tested.
+
+A round's ticks are what's left of the slices of all the tasks that haven't expired. That includes
+sleeping and stopped tasks, which bring their ticks back to the active array even in a starving round.
+
+Slices:
 - **A fork creates no tick.** The parent's and the child's ticks for this round add up to exactly what
   the parent had, and no other task's have changed.
-- **An exit or a kill creates no tick, and gives ticks only to the task that forked it.** The parent
-  gets what was left, up to its full slice, and keeps its place, priority and bonus. An expired task,
-  stopped or not, neither gives nor gets any, and a later task with an ended parent's id gets none. Once
-  2^64 - 1 tasks have been made, a newer child's ticks may be dropped instead.
+- **An exit or a kill gives ticks only to the task that forked it.** The parent gets what was left, up to
+  its full slice, and keeps its place, priority and bonus. An expired task, stopped or not, neither gives
+  nor gets any, and a later task with an ended parent's id gets none. Once 2^64 - 1 tasks have been made,
+  a newer child's ticks may be dropped instead.
 - **Running spends the slice, and sleeping keeps it.** Each tick that a task runs comes out of its
-  slice, and going to sleep leaves the slice as it was. A task gets a new slice only when it's
-  spawned, when it has used up its last one, or for the next round if a fork left it nothing. Otherwise
-  only its own fork or wakeup, a child's end or a renice changes what it has left.
-- **A wakeup gives back exactly the ticks slept for an event,** up to the full slice for the task's nice
-  value then, whether or not it's stopped. It gives none for a disk wait, or in a starving round. It never
-  shortens a slice or changes another task's, and one that returns false changes nothing.
-- **A stopped task never runs,** and stays stopped until it's resumed or killed, even if it's woken. A
-  stop and a resume keep its slice, and its sleep if it's in one. It returns to the array that it left.
-- **No kill, stop, resume or renice adds a tick to a round or changes a bonus.** A renice cuts a slice
-  to the new full one and no further, and leaves the task in its array with its wait going on. An expired
-  task's next slice is for the new value. The same value changes nothing.
+  slice. A task gets a new slice only when it's spawned, when it has used up its last one, or for the
+  next round if a fork left it nothing. Otherwise only its own fork or wakeup, a child's end or a renice
+  changes what it has left.
+- **A wakeup gives back a tick for each tick slept for an event,** up to the task's full slice, even if
+  it's stopped. It gives none for a disk wait, or in a starving round. It never shortens a slice or
+  changes another task's, and one that returns false changes nothing.
+
+Who runs:
+- **The most urgent active task runs, and equals take turns.** A task is queued behind its equals when
+  it starts, wakes, gets a new slice, is resumed or is reniced. Its priority is worked out then, and it
+  keeps that place. A new, woken or resumed task preempts only a less urgent one, and a child never
+  preempts its parent.
+- **Nobody is lost.** Every task that's neither asleep nor stopped is in one of the arrays, and the
+  processor is idle only if there's no such task.
+- **A task's own sleep counts toward its bonus, and its running counts against it.** A sleep never lowers
+  a bonus, and counts for at most its length. Nothing is saved up beyond the highest bonus. Until then, a
+  disk wait counts for less than an equally long sleep for an event. It never makes a task interactive.
+
+Waiting:
 - **Each round has one limit,** set by the rule above as its first tick begins. A limit beyond the
   clock's range is never reached.
-- **The round's limit holds.** Once an expired task has waited past it, a task that uses up its
-  slice goes to the expired array. If it was the last active task, the arrays swap instead.
+- **Once an expired task has waited past the limit, any task that uses up its slice expires.** If that
+  was the last active task, the arrays swap.
 - **A round doesn't starve early.** Until some task has waited past the limit without a tick, an
   interactive task gets its next slice in the active array, and a spawned task starts there.
 - **Nor does it starve late.** Once any task has waited more than two limits within a round, that round
-  is starving. It starves at exactly the tick that NOTES.md gives, and stays so until it ends.
-- **Nobody is lost.** Every task that exists and is neither asleep nor stopped is in one of the arrays,
-  and the processor is idle only if there's no such task.
-- **Nobody waits for ever.** A starving round gains no ticks. A task that could run gets a tick, or
-  sleeps, ends or is stopped, within three times the largest limit of the rounds that it waits in, plus
-  four base slices for each task. That counts the most tasks that exist at once, even if they can't run.
-  waiting.stet has the proof.
-- **The most urgent active task runs, and equals take turns.** A task that starts, wakes, gets a new
-  slice, is resumed or is reniced is queued behind its equals, at the priority that the formula gives it
-  then, and keeps that place. A new, woken or resumed task preempts only a less urgent one, and a child
-  never preempts its parent.
-- **A task is credited for its own sleep,** by its length and reason, and debited for the ticks that
-  it runs. A sleep never lowers a bonus, and a disk wait never makes a task interactive. A disk wait
-  earns less than another sleep of the same length, unless neither earns anything. No sleep earns
-  more than its length, or anything beyond the highest bonus.
+  is starving. It starves at exactly the tick that NOTES.md gives, and then gains no ticks and stays
+  starving until it ends.
+- **Nobody waits for ever, though a wait can be far longer than the limit.** It's at most three limits,
+  plus four base slices for each task. Take the largest limit during the wait, and the most tasks that
+  exist at once, even if they can't run. A stop ends a wait, so a task that keeps being stopped may never
+  run. waiting.stet has the proof.
+
+Job control:
+- **No kill, stop, resume or renice adds a tick to a round or changes a bonus.**
+- **A stopped task never runs,** and stays stopped until it's resumed or killed, even if it's woken. A
+  stop and a resume keep its slice, and its sleep if it's in one. It returns to the array that it left.
+- **A renice cuts a slice to the new full one and no further.** The task stays in its array, and its wait
+  goes on. An expired task's next slice is for the new value. The same value changes nothing.
+
+Calls:
 - **A call is refused only for a bad id, or when nothing is running,** and then it changes nothing.
-- **No call but `new` and `grow_to` allocates, loops for ever or panics,** unless it takes the clock
-  past 2^63 - 1 ticks. A kernel can show that of its own functions with `claim never panics`, as
-  proved.stet does. Its `must not panic` would refuse the calls, which keep their run-time checks.
+- **No call but `new` and `grow_to` allocates, loops for ever or panics,** as long as the clock plus all
+  the ticks that it asks for is at most 2^63 - 1. A kernel can prove that its own functions don't panic
+  with `claim never panics`, as proved.stet does. It can't use `must not panic`, since the calls keep
+  their run-time checks.
 
 Of a scripted run that returns a report:
-- **The timeline has every tick once,** from 0 until the time given, or until all the tasks have
-  ended. Each task's `ran` is the total of its spans.
+- **The timeline starts at 0, and has no gap or overlap.** It ends at the time given, and can end sooner
+  only if every task has ended. Each task's `ran` is the total of its spans.
 
 ## What's only tested
 - That no call walks the task list. None but `new` and `grow_to` has a loop. Three tests make millions
@@ -168,13 +183,15 @@ Of a scripted run that returns a report:
 - The formulas' exact numbers: the slice for a nice value, what a sleep earns, and the bonus and the
   priority that come of it. The proofs use the same formulas as the code. Random calls are compared
   with a plain scheduler.
-- That typing never stops beside up to 255 computations that start with it, and that a shell's commands
-  run at once beside 8.
+- That typing never stops beside up to 255 computations that start with it, if the editor is listed
+  first. Otherwise it waits its turn to take its first step.
+- That a shell's commands run at once beside 8 computations.
 - That a video player which runs 15 ticks and sleeps 18 never waits beside 16 computations, when it
   starts 10,050 ticks after them.
 - The rest of `scripted`: that tasks follow their steps, which task a name means, that each span names
-  the task that was chosen, the wakeup delays and longest waits, and that a run ends and is refused only
-  for a loop that takes no time. Random scripts are compared with a run that's made a tick at a time.
+  the task that was chosen, the wakeup delays and longest waits, that a timeline stops just as the last
+  task ends, and that a run ends and is refused only for a loop that takes no time. Random scripts are
+  compared with a run that's made a tick at a time.
 
 ## What's checked at run time
 Taking a `Scheduler`'s clock past 2^63 - 1 ticks panics, as does making a `Nice`, a capacity or a
