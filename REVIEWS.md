@@ -44,7 +44,7 @@ Each of these follows the documented rules, but could hurt a user.
    computations waits 25,500 ticks for its first step, where the test lists it first. A player that's
    listed before 16 computations plays one frame, and then freezes for 1582 ticks.
 5. **A player that runs more than it sleeps gets less than a computation does.** Start one that runs 20 and
-   sleeps 13 at 10,050, beside 16 computations, until 60,000. It gets 1640 ticks, or one frame in a round.
-   One that runs 16 and sleeps 17 gets 24,224.
+   sleeps 13 at 10,050, beside 16 computations, until 60,000. It's soon down to a frame a round, and gets
+   1640 ticks where each computation gets at least 3600. One that runs 16 and sleeps 17 gets 24,224.
 6. **`advance(Int.max_value())` runs to the end of a slice, but panics if the processor is idle** and the
    clock is past 0. That's the documented overflow, but a kernel with no timer due could easily pass it.
