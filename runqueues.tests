@@ -442,6 +442,38 @@ test "a child inherits its parent's nice value and bonus" {
   expect scheduler.run_slices(4) == [(0, 25), (1, 25), (0, 50), (1, 50)]
 }
 
+test "a fork counts against the parent's bonus, and a child's end doesn't give that back" {
+  var scheduler = with_tasks([0])
+  scheduler.nap(500, :event)
+  scheduler.fork(1)
+  expect scheduler.current() == 0
+  expect scheduler.slice_left(0) == 50 and scheduler.bonus(0) == 4
+  expect scheduler.slice_left(1) == 50 and scheduler.bonus(1) == 5
+  scheduler.fork(2)
+  scheduler.kill(1)
+  expect scheduler.slice_left(0) == 75 and scheduler.bonus(0) == 4
+  expect scheduler.slice_left(2) == 25 and scheduler.bonus(2) == 4
+}
+
+test "a fork takes a small balance to 0, and no further" {
+  var scheduler = with_tasks([0])
+  scheduler.nap(20, :event)
+  scheduler.fork(1)
+  expect scheduler.bonus(0) == 0
+  scheduler.tick()
+  expect scheduler.bonus(0) == -1
+}
+
+test "a fork doesn't change a balance that's below 0" {
+  var scheduler = with_tasks([0])
+  _ = scheduler.advance(60)
+  scheduler.fork(1)
+  expect scheduler.bonus(0) == -1
+  scheduler.sleep(:event)
+  expect scheduler.advance(20) == 20 and scheduler.advance(40) == 40
+  expect scheduler.wake(0) and scheduler.bonus(0) == 0
+}
+
 test "a fork that's refused costs the parent nothing" {
   var scheduler = with_tasks([0])
   expect scheduler.fork(0) fails :id_in_use(0)

@@ -63,6 +63,22 @@ test "typing isn't held up after a busy second in which nobody waited" {
   expect report.tasks[0].longest_wait == 0 and report.tasks[0].exited_at == 3003
 }
 
+fn server(pause: Ticks, request: Ticks) -> Script {
+  steps: List<Step> = [:sleep(pause, :event), :fork("request", [:run(request)]), :repeat]
+  Script { name: "server", steps }
+}
+
+test "typing never stops beside an overloaded server that forks every 10 ticks" {
+  editor = run([typist, server(pause: 10, request: 11)], until: 300_000).tasks[0]
+  expect (editor.ran, editor.longest_wait) == (5880, 0)
+}
+
+test "typing hardly waits when a shell wakes and forks 16 computations" {
+  steps = [Step.sleep(5000, :event)] + List.filled(16, Step.fork("hog", hog("hog").steps))
+  editor = run([typist, Script { name: "shell", steps }], until: 60_000).tasks[0]
+  expect (editor.ran, editor.longest_wait) == (1176, 4)
+}
+
 const player = Script { name: "player", steps: [:run(15), :sleep(18, :event), :repeat] }
 
 test "a video player never freezes beside 16 computations" {
@@ -104,6 +120,15 @@ fn waits_of_commands(length: Ticks, hogs: Size) -> List<Ticks> {
 
 test "a shell's commands all run at once beside 8 computations" {
   expect waits_of_commands(length: 5, hogs: 8) == List.filled(100, 0)
+}
+
+test "a shell that forks five commands at a time keeps enough bonus to run them soon" {
+  forks = List.filled(5, Step.fork("command", [:run(30)]))
+  steps = [Step.sleep(1000, :event)] + forks + [Step.repeat]
+  scripts = [typist, Script { name: "shell", steps }] + List.filled(16, hog("hog"))
+  report = run(scripts, until: 100_000)
+  expect report.tasks[scripts.size..].map(command => command.longest_wait).max() == 76
+  expect report.tasks[0].longest_wait == 11
 }
 
 test "a task whose slice ends with its work takes its next step in its next turn" {
