@@ -103,7 +103,7 @@ pub type Scheduler {
       @has_begun_a_round(old self) or @has_gained_no_ticks(old self)
     }
   }
-  claim every pub method except [wake, tick, advance] {
+  claim every pub method except [fork, wake, tick, advance] {
     every id: TaskId {
       if (old self).has(id) and @has(id) { @bonus(id) == (old self).bonus(id) }
     }
@@ -201,7 +201,7 @@ pub fn Scheduler.spawn(edit self, id: TaskId, nice: Nice = 0) fails Refusal {
     @task(id).nice == nice and @bonus(id) == 0 and @has_joined_in_turn(id, before)
   }
 
-  claim if succeeds { @parent_of(id) is none }
+  claim if succeeds { @parent_of(id) is none and @balance(id) == 0 }
 
   @check_unused(id)
   @add_task(id, Task { state: :awake, nice, credit: @settings.credit_for(0) })
@@ -231,10 +231,21 @@ pub fn Scheduler.fork(edit self, child: TaskId) fails Refusal {
       and @is_runnable(child)
       and @is_at_back(child)
       and @arrays.ticket(parent) == before.arrays.ticket(parent)
-      and every id in [parent, child] {
-        @task(id).nice == before.task(parent).nice
-          and @task(id).credit == before.task(parent).credit
-      }
+      and every id in [parent, child] { @task(id).nice == before.task(parent).nice }
+  }
+
+  claim if succeeds and before.is_valid() and before.current() is some(parent) {
+    had = before.balance(parent)
+    @balance(child) == had
+      and @balance(parent) == if had > 0 { max(had - @slice_left(child), 0) } else { had }
+  }
+
+  // Whatever the cost is, a fork raises no bonus. It lowers only the parent's, and not to below 0.
+  claim every id: TaskId {
+    if before.bonus(id) is some(had) {
+      @bonus(id) is some(has)
+        and if before.current() == id { min(had, 0) <= has <= had } else { has == had }
+    }
   }
 
   claim if succeeds and before.is_valid() {
@@ -688,6 +699,12 @@ pub spec fn Scheduler.is_asleep(self, id: TaskId) -> Bool { @task(id).state is :
 spec fn Scheduler.task(self, id: TaskId) -> Task { @tasks.get(id) else Task {} }
 
 pub spec fn Scheduler.full_slice(self, id: TaskId) -> Int { @settings.full_slice(@task(id).nice) }
+
+// The ticks that a task's bonus comes from: what its sleeps have earned, less what its running and
+// its forks have cost.
+pub spec fn Scheduler.balance(self, id: TaskId) -> Int {
+  @task(id).credit - @settings.credit_for(0)
+}
 
 pub spec fn Scheduler.is_last_active(self, id: TaskId) -> Bool {
   every other: TaskId { other == id or @array_of(other) != :active }

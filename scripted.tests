@@ -73,6 +73,18 @@ test "typing never stops beside an overloaded server that forks every 10 ticks" 
   expect (editor.ran, editor.longest_wait) == (5880, 0)
 }
 
+// A server that forks less often, or that's further overloaded, can still freeze typing.
+type Pause = Int where 1 <= it <= 30
+type PercentOfPause = Int where 0 <= it <= 150
+
+test "typing never stops beside a server that forks often, and is up to half overloaded" (
+  pause: Pause,
+  load: PercentOfPause,
+) {
+  editor = run([typist, server(pause, request: pause * load / 100)], until: 60_000).tasks[0]
+  expect (editor.ran, editor.longest_wait) == (1176, 0)
+}
+
 test "typing hardly waits when a shell wakes and forks 16 computations" {
   steps = [Step.sleep(5000, :event)] + List.filled(16, Step.fork("hog", hog("hog").steps))
   editor = run([typist, Script { name: "shell", steps }], until: 60_000).tasks[0]

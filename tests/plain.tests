@@ -55,6 +55,10 @@ pub fn PlainScheduler.fork(edit self, id: Int) {
   left = @tasks[parent].slice
   child = PlainTask { ..@tasks[parent], id, slice: left / 2, parent: @current() }
   @tasks[parent].slice = (left + 1) / 2
+  for _ in 0..child.slice {
+    if @tasks[parent].credit > 5 * @settings.ticks_per_bonus { @tasks[parent].credit -= 1 }
+  }
+
   if left == 1 { @renew(child, true) } else { @queue(child) }
 }
 
