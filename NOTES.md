@@ -21,6 +21,7 @@
 8. A stopped task never runs. No kill, stop, resume or renice raises a bonus.
 9. A wakeup never shortens a slice, never takes it past the full one, and never adds more ticks than
    the task slept. It changes no other task's slice. A disk wait adds no tick.
+10. A fork raises no bonus. It lowers only the parent's, and never to below 0.
 
 ## Other rules that a user would notice
 - A task's priority is worked out when it's queued: at its start, its wakeup, the end of its slice, a
@@ -48,11 +49,13 @@
   or not, and a task can run again once it has been both woken and resumed.
 - A renice to another value cuts a slice to the new full one, and never raises it. An expired task's next
   slice is for the new value. The task stays in its array, behind its new equals.
-- A child inherits its parent's nice value and bonus, and the parent keeps the processor.
+- A child inherits its parent's nice value, and the balance that the parent had before the fork. The
+  parent keeps the processor, and keeps its priority and its place until it's next queued.
 - A fork with nothing running is refused as `nothing_running`, even if the child's id is bad too.
 - A kill, stop, resume or renice of an id with no task is refused as `no_such_task`, even if the id is
   beyond the capacity.
-- A fork with one tick left starts the child in the expired array, however interactive it is.
+- A fork with one tick left starts the child in the expired array, however interactive it is. It
+  costs the parent no balance.
 - A child's ticks go back to its parent when it exits or is killed, whether or not they're from its
   first slice. A spawned task's are dropped, and so are an orphan's, even if it has a grandparent. An
   expired child has none to give.

@@ -88,7 +88,8 @@ The numbers are the defaults, for a tick of 1 ms. `Settings` changes the four th
   round begins.
 - **The bonus** starts at 0. It rises by one for each 100 ticks of sleep (`ticks_per_bonus`), and
   falls by one for each 100 of running. It's rounded down, so a new task's first tick takes it to -1.
-  A disk wait counts half, and can't raise it above 1.
+  A disk wait counts half, and can't raise it above 1. The ticks that it comes from are the task's
+  *balance*.
 - **A sleep for an event gives back a tick of the slice** for each tick slept, up to the full slice, so
   short bursts between longer sleeps don't add up to an expiry. A disk wait gives nothing back. Nor does
   a wakeup in a starving round, or else tasks that sleep in turn could keep the round from ever ending.
@@ -100,15 +101,23 @@ The numbers are the defaults, for a tick of 1 ms. `Settings` changes the four th
   grows in proportion beyond that, so it's 6400 for 32. It counts the tasks that can run as the round's
   first tick begins. Nothing later in the round changes it, so a load that arrives in the middle of a
   round can still hold up typing in that round.
-- **A fork** gives the child half of what's left of the parent's slice, rounded down.
+- **A fork** gives the child half of what's left of the parent's slice, rounded down, and the parent's
+  balance. The parent's balance then falls by the ticks that it gave, but not below 0. One that's 0 or
+  less doesn't change.
 - **An exit or a kill** gives what's left of a forked task's slice to its parent, up to the parent's full
-  slice.
+  slice. It gives back no balance.
 - **A stopped task** is in neither array, and isn't waiting. It keeps its slice and its bonus, and is
   resumed in the array that it left. Stopping and sleeping are independent.
 - **A renice** cuts what's left of a slice to the new full one, and never raises it. The task goes
   behind its new equals in the same array, and its wait goes on.
 
 NOTES.md has the finer points.
+
+## What can still hold up typing or video
+- **An overloaded server that forks less often can freeze typing.** One that forks an 11-tick request
+  after each sleep of 10 never holds up an editor. But with a 110-tick request after each sleep of 100,
+  its sleeps earn more than its forks cost, and the editor freezes for over 40 seconds. A far heavier
+  overload freezes it too, such as a 100-tick request after each sleep of 10.
 
 ## What's proved
 These hold of a `Scheduler` after any series of calls. The numbers that its formulas give for a slice, a
@@ -142,6 +151,8 @@ Who runs:
 - **A task's own sleep counts toward its bonus, and its running counts against it.** A sleep never lowers
   a bonus, and counts for at most its length. Nothing is saved up beyond the highest bonus. Until then, a
   disk wait counts for less than an equally long sleep for an event. It never makes a task interactive.
+- **A fork counts against the parent's bonus,** by the rule above, and the child starts with the balance
+  that the parent had. A fork raises no bonus. It lowers only the parent's, and never to below 0.
 
 Waiting:
 - **Each round has one limit,** set by the rule above as its first tick begins. A limit beyond the
@@ -185,6 +196,7 @@ Of a scripted run that returns a report:
   with a plain scheduler.
 - That typing never stops beside up to 255 computations that start with it, if the editor is listed
   first. Otherwise it waits its turn to take its first step.
+- That typing never stops beside a server that forks every 1 to 30 ticks, and is up to half overloaded.
 - That a shell's commands run at once beside 8 computations.
 - That a video player which runs 15 ticks and sleeps 18 never waits beside 16 computations, when it
   starts 10,050 ticks after them.

@@ -59,8 +59,8 @@ internal fn Settings.full_slice(self, nice: Nice) -> Ticks {
   (@base_slice * (20 - nice)).ceil_div(20)
 }
 
-// A task's credit is the ticks that it has slept less those that it has run, within fixed limits.
-// This is the least credit that earns a given bonus.
+// A task's credit is the ticks that it has slept less those that it has run or given to its
+// children, within fixed limits. This is the least credit that earns a given bonus.
 internal fn Settings.credit_for(self, bonus: Bonus) -> Ticks {
   (bonus + max_bonus) * @ticks_per_bonus
 }
@@ -110,6 +110,14 @@ internal fn slice_after_sleep(left: Ticks, full: Ticks, slept: Ticks, reason: Re
 }
 
 internal fn credit_after_running(credit: Ticks, ran: Ticks) -> Ticks { max(credit - ran, 0) }
+
+// The ticks that a parent gives its child count against its bonus, or else a task that only slept
+// and forked could hand the highest bonus to any number of children. Forks alone never take a task
+// below a new one's credit.
+internal fn Settings.credit_after_fork(self, credit: Ticks, given: Ticks) -> Ticks {
+  floor = @credit_for(0)
+  if credit <= floor { credit } else { max(credit - given, floor) }
+}
 
 pub proof fn disk_waits_earn_less(settings: Settings, credit: Ticks, slept: Ticks) {
   require slept > 0, credit < settings.credit_for(max_bonus)

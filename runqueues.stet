@@ -209,8 +209,9 @@ pub fn Scheduler.spawn(edit self, id: TaskId, nice: Nice = 0) fails Refusal {
 }
 
 // Adds a child of the current task, with its nice value, its bonus and half of what's left of its
-// slice. The parent keeps the odd tick and the processor. A child whose half is nothing has no turn
-// in this round, so it starts in the expired array.
+// slice. The parent keeps the odd tick and the processor, and the ticks that it gave count against
+// its bonus, down to 0. A child whose half is nothing has no turn in this round, so it starts in
+// the expired array.
 pub fn Scheduler.fork(edit self, child: TaskId) fails Refusal {
   spec before = old self
 
@@ -258,6 +259,7 @@ pub fn Scheduler.fork(edit self, child: TaskId) fails Refusal {
   share = @tasks[parent].slice / 2
   @tasks[parent].slice -= share
   @add_task(child, Task { ..@tasks[parent], slice: share, forked_by: parent })
+  @tasks[parent].credit = @settings.credit_after_fork(@tasks[parent].credit, share)
   if share > 0 { @enqueue(child, :active) } else { @give_new_slice(child, may_stay_active: false) }
 }
 

@@ -474,6 +474,24 @@ test "a fork doesn't change a balance that's below 0" {
   expect scheduler.wake(0) and scheduler.bonus(0) == 0
 }
 
+test "a fork with one tick left costs no bonus" {
+  var scheduler = with_tasks([0], Settings { base_slice: 1 })
+  scheduler.nap(500, :event)
+  scheduler.fork(1)
+  expect scheduler.bonus(0) == 5 and scheduler.bonus(1) == 5
+}
+
+test "a parent keeps its priority and its place after a fork, until it's next queued" {
+  var scheduler = with_tasks([0])
+  scheduler.nap(500, :event)
+  scheduler.fork(1)
+  scheduler.spawn(2, -5)
+  expect scheduler.bonus(0) == 4 and scheduler.current() == 0
+  scheduler.nap(0, :event)
+  scheduler.kill(1)
+  expect scheduler.current() == 2
+}
+
 test "a fork that's refused costs the parent nothing" {
   var scheduler = with_tasks([0])
   expect scheduler.fork(0) fails :id_in_use(0)

@@ -73,7 +73,6 @@ test "typing never stops beside an overloaded server that forks every 10 ticks" 
   expect (editor.ran, editor.longest_wait) == (5880, 0)
 }
 
-// A server that forks less often, or that's further overloaded, can still freeze typing.
 type Pause = Int where 1 <= it <= 30
 type PercentOfPause = Int where 0 <= it <= 150
 
@@ -83,6 +82,11 @@ test "typing never stops beside a server that forks often, and is up to half ove
 ) {
   editor = run([typist, server(pause, request: pause * load / 100)], until: 60_000).tasks[0]
   expect (editor.ran, editor.longest_wait) == (1176, 0)
+}
+
+test "a server that forks less often, or is far more overloaded, can still freeze typing" {
+  (pause, request, wait) = each((100, 110, 43_705), (10, 100, 149_210))
+  expect run([typist, server(pause, request)], until: 300_000).tasks[0].longest_wait == wait
 }
 
 test "typing hardly waits when a shell wakes and forks 16 computations" {
