@@ -35,6 +35,21 @@ test "a wait that the end of the run cuts short is still reported" {
   expect report.tasks[2] == TaskReport { name: "second", longest_wait: 80 }
 }
 
+test "a step that takes no tick doesn't end a wait, unless it's a sleep" {
+  (step, wait, delays): (Step, Ticks, List<Ticks>) =
+    each((:renice("job", 10), 1600, []), (:sleep(10, :event), 800, [790]))
+
+  hogs = List.filled(8, hog("hog"))
+  job = run(hogs + [Script { name: "job", steps: [step, :run(1)] }] + hogs, until: 2000).tasks[8]
+  expect job.exited_at == 1601 and job.longest_wait == wait and job.wakeup_delays == delays
+}
+
+test "being chosen without a tick ends a wakeup's delay, but not the wait" {
+  job = Script { name: "job", steps: [:sleep(10, :event), :renice("job", 10), :run(1)] }
+  task = run([job, hog("a"), Script { ..hog("b"), start: 20 }], until: 2000).tasks[0]
+  expect task.exited_at == 201 and task.wakeup_delays == [90] and task.longest_wait == 190
+}
+
 test "typing is answered at once while computations run" {
   editor = Script { name: "editor", steps: [:sleep(120, :event), :run(3), :repeat] }
   report = run([editor, hog("a"), hog("b"), hog("c"), hog("d")], until: 123_000)
