@@ -27,11 +27,21 @@ fn random_steps(edit rng: random.Rng, may_fork: Bool) -> List<Step> {
   steps
 }
 
+fn random_settings(edit rng: random.Rng) -> Settings {
+  Settings {
+    base_slice: 1 + rng.below(8),
+    ticks_per_bonus: 1 + rng.below(8),
+    starvation_limit: rng.below(30),
+    tasks_per_limit: 1 + rng.below(8),
+  }
+}
+
 data PlainProcess {
   steps: List<Step>,
   next_step: Int = 0,
   work_left: Int = 0,
   wakes_at: Int? = none,
+  // The ticks in a row that it could have run for, and didn't.
   waited: Int = 0,
   // How many tasks started before it.
   rank: Int? = none,
@@ -60,6 +70,7 @@ fn run_plainly(scripts: [Script], until: Int, settings: Settings) -> Report {
       if task.id == current {
         process.work_left -= 1
         process.report.ran += 1
+        process.waited = 0
       } else if task.can_run() {
         process.waited += 1
         process.report.longest_wait = max(process.report.longest_wait, process.waited)
@@ -103,7 +114,6 @@ fn wake_if_due(edit scheduler: PlainScheduler, edit process: PlainProcess, id: I
 fn take_instant_steps(edit scheduler: PlainScheduler, edit processes: List<PlainProcess>) {
   while scheduler.current() is some(id) {
     edit process = processes[id]
-    process.waited = 0
     if process.report.unfinished_delay.take() is some(delay) {
       process.report.wakeup_delays.push(delay)
     }
@@ -120,6 +130,7 @@ fn take_instant_steps(edit scheduler: PlainScheduler, edit processes: List<Plain
       some(:repeat) => process.next_step = 0
       some(:sleep(length, reason)) => {
         process.wakes_at = scheduler.now + length
+        process.waited = 0
         scheduler.sleep(reason)
         wake_if_due(edit scheduler, edit process, id)
       }
@@ -156,13 +167,7 @@ test "a run agrees with one that's made a tick at a time" (seed: u32) {
   }
 
   until = rng.below(300)
-  settings = Settings {
-    base_slice: 1 + rng.below(8),
-    ticks_per_bonus: 1 + rng.below(8),
-    starvation_limit: rng.below(30),
-    tasks_per_limit: 1 + rng.below(8),
-  }
-
+  settings = random_settings(edit rng)
   report = scripted.run(scripts, until, settings)
   expect report == run_plainly(scripts, until, settings)
 
@@ -173,4 +178,27 @@ test "a run agrees with one that's made a tick at a time" (seed: u32) {
   }
 
   expect covered == until or report.tasks.all(task => task.exited_at is not none)
+}
+
+// This needs no model. A task that never sleeps and is never stopped can run from its start to its
+// end, so the timeline shows all of its waits.
+test "a task that can always run reports its longest gap in the timeline" (seed: u32) {
+  var rng = random.new(seed), scripts = List<Script>()
+  for _ in 0..8 {
+    steps = random_steps(edit rng, false).filter(step => step is not (:sleep(_, _) | :stop(_)))
+    scripts.push(Script { name: random_name(edit rng), steps, start: rng.below(20) })
+  }
+
+  until = 20 + rng.below(300)
+  report = scripted.run(scripts, until, random_settings(edit rng))
+  for id, task in report.tasks {
+    var gaps = List<Int>(), since = scripts[id].start
+    for span in report.timeline.filter(span => span.task == u32(id)) {
+      gaps.push(span.start - since)
+      since = span.end
+    }
+
+    gaps.push((task.exited_at else until) - since)
+    expect task.longest_wait == gaps.max()
+  }
 }
