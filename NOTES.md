@@ -22,6 +22,8 @@
 9. A wakeup never shortens a slice, never takes it past the full one, and never adds more ticks than
    the task slept. It changes no other task's slice. A disk wait adds no tick.
 10. A fork raises no bonus. It lowers only the parent's, and never to below 0.
+11. A task's reported longest wait is its longest unbroken stretch of being able to run without
+    getting a tick.
 
 ## Other rules that a user would notice
 - A task's priority is worked out when it's queued: at its start, its wakeup, the end of its slice, a
@@ -65,6 +67,9 @@
   the current task takes its steps. Steps that take no time are still taken at `until`.
 - A name in a step means the task with that name that started last, in that order, of those that haven't
   ended. If there's none, the step does nothing.
+- A reported wait ends only when the task is charged a tick, sleeps, is stopped or ends, or the run ends.
+  Even a sleep of 0 ends it, and a new round doesn't. A wakeup's delay ends when the task is chosen, with
+  or without a tick.
 - Stopped time is no part of a wait or a wakeup delay. A delay adds up the waits before and after a stop.
   If the task is killed or the run ends first, it's reported as unfinished, even if it's 0.
 - A stopped task hasn't ended, so a run that never resumes or kills it lasts until `until`.

@@ -23,7 +23,9 @@ fn main() {
 }
 ```
 A script can also have a `nice` value and a `start` time. Each task's report has its longest wait
-too, since a task that's expired in the middle of its work is held up without any wakeup.
+too, since a task that's expired in the middle of its work is held up without any wakeup. That's
+its longest stretch of being able to run without getting a tick. A wakeup's delay ends as soon as the
+task is chosen.
 
 The steps `:kill(name)`, `:stop(name)`, `:resume(name)` and `:renice(name, nice)` take no time. They act
 on the task with that name that started last, of those that haven't ended. A killed task's report has
@@ -203,7 +205,7 @@ Of a scripted run that returns a report:
 - The rest of `scripted`: that tasks follow their steps, which task a name means, that each span names
   the task that was chosen, the wakeup delays and longest waits, that a timeline stops just as the last
   task ends, and that a run ends and is refused only for a loop that takes no time. Random scripts are
-  compared with a run that's made a tick at a time.
+  compared with a run that's made a tick at a time, and their longest waits with the timeline's gaps.
 
 ## What's checked at run time
 Taking a `Scheduler`'s clock past 2^63 - 1 ticks panics, as does making a `Nice`, a capacity or a

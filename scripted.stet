@@ -33,7 +33,8 @@ pub data TaskReport {
   // If the run ended or it was killed between a wakeup and its turn, how long it had waited by
   // then.
   unfinished_delay: Ticks? = none,
-  // Its longest wait for the processor, even if a stop, a kill or the run's end cut that short.
+  // Its longest stretch of being able to run without getting a tick, even if a stop, a kill or the
+  // run's end cut that short.
   longest_wait: Ticks = 0,
   exited_at: Ticks? = none,
   // Whether a `kill` step ended it, at exited_at.
@@ -99,22 +100,23 @@ type Process {
   // What remains of the `run` step that it's in.
   work_left: Ticks = 0,
   has_taken_time: Bool = false,
-  // When it last had the processor or became able to run.
+  // When it last ran for a tick or became able to run.
   ready_since: Ticks = 0,
   // A wakeup's delay adds up in unfinished_delay until the task has its turn.
   report: TaskReport,
 }
 
-fn Process.end_wait(edit self, now: Ticks) {
+// Records the wait so far, as the task is chosen or can no longer run.
+fn Process.record_wait(edit self, now: Ticks) {
   waited = now - @ready_since
-  @ready_since = now
   @report.longest_wait = max(@report.longest_wait, waited)
   if @report.unfinished_delay is some(delay) { @report.unfinished_delay = delay + waited }
 }
 
-// Records that the task has the processor.
+// Being chosen ends a wakeup's delay. The wait goes on, since the task may lose the processor again
+// before it has a tick.
 fn Process.begin_turn(edit self, now: Ticks) {
-  @end_wait(now)
+  @record_wait(now)
   if @report.unfinished_delay.take() is some(delay) { @report.wakeup_delays.push(delay) }
 }
 
@@ -239,7 +241,7 @@ fn Machine.kill(edit self, id: TaskId) {
 
 // Records a task's wait so far, unless it's asleep or stopped and so has none.
 fn Machine.cut_wait_short(edit self, id: TaskId) {
-  if @scheduler.array_of(id) is not none { @processes[id].end_wait(@scheduler.now) }
+  if @scheduler.array_of(id) is not none { @processes[id].record_wait(@scheduler.now) }
 }
 
 // Jumps to the next time that anything can change: an alarm, or the end of a step or a slice.
@@ -285,7 +287,7 @@ fn Machine.into_report(take self) -> Report {
   var tasks = List<TaskReport>()
   for id, process in take @processes {
     var last = take process
-    if @scheduler.array_of(u32(id)) is not none { last.end_wait(@scheduler.now) }
+    if @scheduler.array_of(u32(id)) is not none { last.record_wait(@scheduler.now) }
     tasks.push(take last.report)
   }
 
