@@ -24,6 +24,7 @@
 10. A fork raises no bonus. It lowers only the parent's, and never to below 0.
 11. A task's reported longest wait is its longest unbroken stretch of being able to run without
     getting a tick.
+12. All that's proved of the scheduler can be proved again in a project that adds it.
 
 ## Other rules that a user would notice
 - A task's priority is worked out when it's queued: at its start, its wakeup, the end of its slice, a

@@ -123,7 +123,8 @@ NOTES.md has the finer points.
 
 ## What's proved
 These hold of a `Scheduler` after any series of calls. The numbers that its formulas give for a slice, a
-bonus or a priority are only tested.
+bonus or a priority are only tested. To check the proofs, run `stet prove deps` in a project that has
+added the package.
 
 A round's ticks are what's left of the slices of all the tasks that haven't expired. That includes
 sleeping and stopped tasks, which bring their ticks back to the active array even in a starving round.
@@ -202,6 +203,8 @@ Of a scripted run that returns a report:
 - That a shell's commands run at once beside 8 computations.
 - That a video player which runs 15 ticks and sleeps 18 never waits beside 16 computations, when it
   starts 10,050 ticks after them.
+- That the proofs can be found again in a new project. test/prove_as_a_user.sh tries it, with no saved
+  search or cache.
 - The rest of `scripted`: that tasks follow their steps, which task a name means, that each span names
   the task that was chosen, the wakeup delays and longest waits, that a timeline stops just as the last
   task ends, and that a run ends and is refused only for a loop that takes no time. Random scripts are

@@ -115,6 +115,8 @@ internal fn credit_after_running(credit: Ticks, ran: Ticks) -> Ticks { max(credi
 // and forked could hand the highest bonus to any number of children. Forks alone never take a task
 // below a new one's credit.
 internal fn Settings.credit_after_fork(self, credit: Ticks, given: Ticks) -> Ticks {
+  claim min(@bonus(credit), 0) <= @bonus(result) <= @bonus(credit)
+
   floor = @credit_for(0)
   if credit <= floor { credit } else { max(credit - given, floor) }
 }
