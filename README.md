@@ -44,6 +44,10 @@ demo/main.stet charts a longer run, with 50 ticks to a column. Build it with
 ## Driving it from a kernel
 Tell the scheduler what happens, and after each call run the task that `current()` returns. You pick
 the ids, usually as indexes into your process table. It has no lock, so mask interrupts around a call.
+
+**The package needs a heap,** since `Scheduler.new` and `grow_to` allocate the task table. That rules out
+`stet build --lib c --freestanding`, the build for a kernel with no C library, which refuses any library
+that makes a scheduler. An ordinary C library builds.
 ```stet
 import hobby/runqueues { Scheduler }
 
