@@ -1,10 +1,7 @@
 # Notes
 
 ## Open questions about the spec
-- **Is it right that a wakeup in a starving round gives no ticks back?** The ticket makes no such
-  exception, but rule 5 needs one. Without it, two tasks that run and sleep in turn never use up their
-  slices, so the round never ends and an expired task waits for ever. The price is that a player can
-  still expire in the middle of a frame, once a round starves.
+None.
 
 ## Rules that must always hold
 1. Forking divides the parent's remaining slice. No fork, exit, kill, stop, resume or renice adds a

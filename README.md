@@ -124,6 +124,8 @@ NOTES.md has the finer points.
   after each sleep of 10 never holds up an editor. But with a 110-tick request after each sleep of 100,
   its sleeps earn more than its forks cost, and the editor freezes for over 40 seconds. A far heavier
   overload freezes it too, such as a 100-tick request after each sleep of 10.
+- **Two video players beside computations** can each freeze for over a second.
+- **Computations that have just slept long** have a bonus too, and can hold up typing for a slice each.
 
 ## What's proved
 These hold of a `Scheduler` after any series of calls. The numbers that its formulas give for a slice, a

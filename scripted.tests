@@ -119,6 +119,17 @@ test "a video player never freezes beside 16 computations" {
   expect task.wakeup_delays == List.filled(1513, 0) and task.unfinished_delay is none
 }
 
+test "two video players beside 16 computations can each freeze for over a second" {
+  players = [Script { ..player, start: 10_050 }, Script { ..player, start: 10_060 }]
+  report = run(players + List.filled(16, hog("hog")), until: 60_000)
+  expect report.tasks[..2].map(task => task.longest_wait) == [1168, 1168]
+}
+
+test "computations that have just slept long can hold up typing for a slice each" {
+  worker = Script { name: "worker", steps: [:sleep(5000, :event), :run(1000), :repeat] }
+  expect run([typist] + List.filled(16, worker), until: 60_000).tasks[0].longest_wait == 1554
+}
+
 // Three players always leave one to run, and each sleeps for longer than it runs.
 test "tasks that sleep in turn can't keep a computation out" {
   report = run([hog("hog")] + List.filled(3, player), until: 60_000)
