@@ -44,10 +44,6 @@ demo/main.stet charts a longer run, with 50 ticks to a column. Build it with
 ## Driving it from a kernel
 Tell the scheduler what happens, and after each call run the task that `current()` returns. You pick
 the ids, usually as indexes into your process table. It has no lock, so mask interrupts around a call.
-
-**The package needs a heap,** since `Scheduler.new` and `grow_to` allocate the task table. That rules out
-`stet build --lib c --freestanding`, the build for a kernel with no C library, which refuses any library
-that makes a scheduler. An ordinary C library builds.
 ```stet
 import hobby/runqueues { Scheduler }
 
@@ -75,6 +71,10 @@ fn main() {
 | `grow_to(capacity)` | Makes room for more ids. Only this and `new` allocate. |
 
 A bad id, or acting for the current task when there's none, fails with a `Refusal`.
+
+**The package needs a heap,** since `Scheduler.new` and `grow_to` allocate the task table. That rules out
+`stet build --lib c --freestanding`, the build for a kernel with no C library, which refuses any library
+that makes a scheduler. An ordinary C library builds.
 
 **`stop` and `resume` make a poor throttle, so use `renice` to slow a job down.** A stop ends a task's
 wait, however short it is, and an expired task misses any round that begins while it's stopped. Beside
