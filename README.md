@@ -28,8 +28,8 @@ its longest stretch of being able to run without getting a tick. A wakeup's dela
 task is chosen.
 
 The steps `:kill(name)`, `:stop(name)`, `:resume(name)` and `:renice(name, nice)` take no time. They act
-on the task with that name that started last, of those that haven't ended. A killed task's report has
-`was_killed` beside `exited_at`. Stopped time is no part of any wait or wakeup delay.
+on the task with that name that started last, of those that haven't ended, and do nothing if there's
+none. A killed task's report has `was_killed` beside `exited_at`. Stopped time is no part of any wait or wakeup delay.
 
 demo/main.stet charts a longer run, with 50 ticks to a column. Build it with
 `stet build demo/main.stet -o tmp/demo`, and run `tmp/demo`.
@@ -108,12 +108,12 @@ The numbers are the defaults, for a tick of 1 ms. `Settings` changes the four th
   first tick begins. Nothing later in the round changes it, so a load that arrives in the middle of a
   round can still hold up typing in that round.
 - **A fork** gives the child half of what's left of the parent's slice, rounded down, and the parent's
-  balance. The parent's balance then falls by the ticks that it gave, but not below 0. One that's 0 or
+  nice value and balance. The parent's balance then falls by the ticks that it gave, but not below 0. One that's 0 or
   less doesn't change.
 - **An exit or a kill** gives what's left of a forked task's slice to its parent, up to the parent's full
   slice. It gives back no balance.
 - **A stopped task** is in neither array, and isn't waiting. It keeps its slice and its bonus, and is
-  resumed in the array that it left. Stopping and sleeping are independent.
+  resumed in the array that it left, however many rounds have passed. Stopping and sleeping are independent.
 - **A renice** cuts what's left of a slice to the new full one, and never raises it. The task goes
   behind its new equals in the same array, and its wait goes on.
 
