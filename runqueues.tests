@@ -906,3 +906,56 @@ test "no swap or idle tick walks a million sleeping tasks" {
 
   expect scheduler.now == 18 * passes
 }
+
+test "in a starving round a child is active, but a spawned task waits for the next round" {
+  var scheduler = with_tasks([0, 0], Settings { starvation_limit: 50 })
+  expect scheduler.advance(51) == 51 and scheduler.is_starving()
+  scheduler.fork(2)
+  scheduler.spawn(3, -20)
+  expect scheduler.array_of(2) == :active and scheduler.slice_left(2) == 24
+  expect scheduler.array_of(3) == :expired
+  expect scheduler.current() == 0 and scheduler.slice_left(0) == 25
+}
+
+test "a task that wakes in a starving round preempts, but expires however interactive it is" {
+  var scheduler = with_tasks([0], Settings { starvation_limit: 50 })
+  scheduler.sleep(:event)
+  _ = scheduler.advance(500)
+  scheduler.spawn(1)
+  scheduler.spawn(2)
+  expect scheduler.advance(51) == 51 and scheduler.is_starving() and scheduler.current() == 1
+  expect scheduler.wake(0) and scheduler.current() == 0
+  expect scheduler.advance(1000) == 100
+  expect scheduler.array_of(0) == :expired and scheduler.bonus(0) == 4
+  expect scheduler.current() == 1 and scheduler.slice_left(1) == 49
+}
+
+test "a reniced parent gets its child's ticks only up to its new full slice" {
+  var scheduler = with_tasks([0])
+  scheduler.fork(1)
+  scheduler.renice(0, 5)
+  expect scheduler.current() == 1 and scheduler.slice_left(0) == 50
+  expect scheduler.slice_left(1) == 50
+  scheduler.kill(1)
+  expect scheduler.slice_left(0) == 75
+}
+
+test "no bonus makes a task more urgent than the most urgent priority" {
+  (rival_nice, runs) = each((-20, 1), (-19, 0))
+  var scheduler = with_tasks([-20])
+  scheduler.sleep(:event)
+  _ = scheduler.advance(500)
+  scheduler.spawn(1, rival_nice)
+  expect scheduler.wake(0) and scheduler.bonus(0) == 5 and scheduler.current() == u32(runs)
+}
+
+test "the half that a disk wait earns is rounded down for each wait" {
+  var scheduler = with_tasks([0])
+  scheduler.tick()
+  expect scheduler.bonus(0) == -1
+  for _ in 0..2 { scheduler.nap(1, :disk) }
+  expect scheduler.bonus(0) == -1
+  scheduler.sleep(:disk)
+  expect scheduler.advance(2) == 2 and scheduler.wake(0)
+  expect scheduler.bonus(0) == 0 and scheduler.slice_left(0) == 99
+}

@@ -328,3 +328,37 @@ test "the longest times don't overflow" {
   late = Script { name: "b", start: longest - 1, steps: [:run(longest)] }
   expect outline(run([sleeper, late], until: longest)) == "a:1 idle:{longest - 2} b:1"
 }
+
+test "even a sleep of 0 ends a wait, and has a wakeup delay" {
+  hogs = List.filled(8, hog("hog"))
+  scripts = hogs + [Script { name: "job", steps: [:sleep(0, :event), :run(1)] }] + hogs
+  job = run(scripts, until: 2000).tasks[8]
+  expect job.exited_at == 1601 and job.longest_wait == 800 and job.wakeup_delays == [800]
+}
+
+test "steps that take no time are still taken as the run ends, and every script is reported" {
+  scripts = [
+    Script { name: "a", steps: [:run(10), :fork("b", [:run(1)])] },
+    Script { name: "late", start: 11, steps: [:run(1)] },
+  ]
+
+  (late, child) = (TaskReport { name: "late" }, TaskReport { name: "b" })
+  expect run(scripts, until: 10) == Report {
+    timeline: [Span { task: 0, start: 0, end: 10 }],
+    tasks: [TaskReport { name: "a", ran: 10, exited_at: 10 }, late, child],
+  }
+
+  expect run(scripts, until: 9).tasks == [TaskReport { name: "a", ran: 9 }, late]
+}
+
+test "tasks that start and wake in the same tick do so in the order of their ids" {
+  scripts = [
+    Script { name: "a", start: 50, steps: [:run(5)] },
+    Script { name: "b", steps: [:sleep(50, :event), :run(5)] },
+    Script { name: "c", start: 50, steps: [:run(5)] },
+  ]
+
+  report = run(scripts, until: 100)
+  expect outline(report) == "idle:50 a:5 b:5 c:5"
+  expect report.tasks[1].wakeup_delays == [5] and report.tasks[2].longest_wait == 10
+}
