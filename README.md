@@ -176,7 +176,7 @@ Waiting:
 - **Nobody waits for ever, though a wait can be far longer than the limit.** It's at most three limits,
   plus four base slices for each task. Take the largest limit during the wait, and the most tasks that
   exist at once, even if they can't run. A stop ends a wait, so a task that keeps being stopped may never
-  run. waiting.stet has the proof.
+  run. claims/waiting.stet has the proof.
 
 Job control:
 - **No kill, stop, resume or renice adds a tick to a round or changes a bonus.**

@@ -5,7 +5,8 @@
 
 pub module
 
-part waiting
+// The claims below are written in terms that these define, by subject. They're never compiled.
+part claims/state, claims/slices, claims/turns, claims/rounds, claims/starving, claims/waiting
 
 import ./policy
 import ./priority_arrays { PriorityArrays }
@@ -94,7 +95,7 @@ pub type Scheduler {
   claim every pub method {
     if (old self).is_valid() { @has_kept_the_parents(old self) }
   }
-  // waiting.stet proves from this that no task waits for ever.
+  // claims/waiting.stet proves from this that no task waits for ever.
   claim every pub method {
     if (old self).is_valid() { @follows(old self) }
   }
@@ -653,323 +654,4 @@ fn Scheduler.check_waits(edit self) {
 fn Scheduler.longest_wait(self, array: Array) -> Int? {
   id = try @waits.first(array)
   @now - max(@tasks[id].ready_since, @round.began_at)
-}
-
-// The claims above are written in these terms, which are never compiled.
-
-pub spec fn Scheduler.is_valid(self) -> Bool {
-  @tasks.size == @arrays.capacity()
-    and (every id: TaskId { @is_runnable(id) == (@array_of(id) is not none) })
-    and (every id: TaskId {
-      if @has(id) { 0 < @task(id).slice <= @full_slice(id) }
-    })
-    and (every id: TaskId {
-      if @is_expired(id) {
-        @task(id).state is :awake and @task(id).slice == @full_slice(id)
-      }
-    })
-    and (every id: TaskId {
-      if @is_runnable(id) { @arrays.ticket(id).priority <= @earned_priority(id) }
-    })
-    and (every id: TaskId { @task(id).slept_at <= @now })
-    and (every id: TaskId { @task(id).ready_since <= @now })
-    and (every id: TaskId { @task(id).serial <= @last_serial })
-    and @runnable_count == @tasks.count(task => task.is_runnable())
-    and @round.began_at <= @now
-    and (if @round.limit is none { @round.began_at == @now and not @is_starving() })
-    and @has_waits_in_order()
-    and (every id: TaskId {
-      if @expired_at(id) is some(since) {
-        @round.began_at <= since and (@is_starving() or @now - since <= @round_limit())
-      }
-    })
-    and @has_noticed_every_wait()
-    and if @arrays.is_empty(:active) { @is_at_start_of_round() }
-}
-
-spec fn Scheduler.is_at_start_of_round(self) -> Bool {
-  @round.limit is none and @arrays.is_empty(:expired)
-}
-
-// `waits` has the tasks of each array in the order that their waits began.
-spec fn Scheduler.has_waits_in_order(self) -> Bool {
-  @waits.capacity() == @tasks.size
-    and (every id: TaskId { @waits.array_of(id) == @array_of(id) })
-    and (every id: TaskId {
-      if @waits.array_of(id) is not none { @waits.ticket(id).priority == 0 }
-    })
-    and every a: TaskId {
-      every b: TaskId {
-        if @waits.array_of(a) is not none
-            and @waits.array_of(a) == @waits.array_of(b)
-            and @waits.is_ahead(a, b) {
-          @task(a).ready_since <= @task(b).ready_since
-        }
-      }
-    }
-}
-
-// Whether a task exists, and is neither asleep nor stopped.
-pub spec fn Scheduler.is_runnable(self, id: TaskId) -> Bool { @task(id).is_runnable() }
-
-spec fn Task.is_runnable(self) -> Bool { @state is :awake and @stopped_in is none }
-
-pub spec fn Scheduler.is_asleep(self, id: TaskId) -> Bool { @task(id).state is :asleep(_) }
-
-spec fn Scheduler.task(self, id: TaskId) -> Task { @tasks.get(id) else Task {} }
-
-pub spec fn Scheduler.full_slice(self, id: TaskId) -> Int { @settings.full_slice(@task(id).nice) }
-
-// The ticks that a task's bonus comes from: what its sleeps have earned, less what its running and
-// its forks have cost.
-pub spec fn Scheduler.balance(self, id: TaskId) -> Int {
-  @task(id).credit - @settings.credit_for(0)
-}
-
-pub spec fn Scheduler.is_last_active(self, id: TaskId) -> Bool {
-  every other: TaskId { other == id or @array_of(other) != :active }
-}
-
-// When a task's wait for the processor began, or none if it can't run.
-pub spec fn Scheduler.ready_since(self, id: TaskId) -> Int? {
-  if @is_runnable(id) { @task(id).ready_since } else { none }
-}
-
-// When a task entered the expired array, or none if it isn't there.
-pub spec fn Scheduler.expired_at(self, id: TaskId) -> Int? {
-  if @array_of(id) == :expired { @ready_since(id) } else { none }
-}
-
-// Whether a task is just as it was, with the same ticks and the same place in its queue. The
-// exception is that the end of a round makes an expired task active, with one full slice.
-pub spec fn Scheduler.has_left_alone(
-  self,
-  id: TaskId,
-  before: Scheduler,
-  ends_round: Bool,
-) -> Bool {
-  identical(@task(id), before.task(id))
-    and @arrays.ticket(id) == before.arrays.ticket(id)
-    and if ends_round and before.array_of(id) == :expired {
-      @array_of(id) == :active and @slice_left(id) == before.full_slice(id)
-    } else {
-      @array_of(id) == before.array_of(id) and @slice_left(id) == before.slice_left(id)
-    }
-}
-
-pub spec fn Scheduler.has_changed_only(
-  self,
-  id: TaskId,
-  before: Scheduler,
-  ends_round: Bool,
-) -> Bool {
-  every other: TaskId { other == id or @has_left_alone(other, before, ends_round) }
-}
-
-// Whether a task is gone, and has given what it had left to its parent and to nobody else.
-spec fn Scheduler.has_ended(self, id: TaskId, before: Scheduler) -> Bool {
-  not @has(id) and every other: TaskId {
-    if before.parent_of(id) == other and not before.is_expired(other) {
-      @has_given_ticks(other, before.slice_left(id), before)
-    } else {
-      other == id or @has_left_alone(other, before, ends_round: before.is_last_active(id))
-    }
-  }
-}
-
-// Whether a task has gained some ticks, up to its full slice, and is otherwise just as it was.
-spec fn Scheduler.has_given_ticks(self, id: TaskId, ticks: Int, before: Scheduler) -> Bool {
-  @slice_left(id) == min(before.slice_left(id) + ticks, before.full_slice(id))
-    and identical(@task(id), Task { ..before.task(id), slice: @task(id).slice })
-    and @array_of(id) == before.array_of(id)
-    and @arrays.ticket(id) == before.arrays.ticket(id)
-}
-
-// A task has the same parent until that one ends, and none from then on, whoever gets the id.
-spec fn Scheduler.has_kept_the_parents(self, before: Scheduler) -> Bool {
-  every id: TaskId {
-    if before.has(id) and @has(id) {
-      if before.parent_of(id) is some(parent) and @has(parent) {
-        @parent_of(id) == parent
-      } else {
-        @parent_of(id) is none
-      }
-    }
-  }
-}
-
-// Every tick that passes comes out of the current task's slice, and out of no other. Only a task
-// that has used all of its slice gets a new one.
-pub spec fn Scheduler.has_charged_the_time(self, before: Scheduler) -> Bool {
-  id = before.current()
-    else return every other: TaskId { @has_left_alone(other, before, ends_round: false) }
-  left = before.slice_left(id) - (@now - before.now)
-  if left != 0 {
-    return @array_of(id) == :active
-      and @slice_left(id) == left
-      and @has_changed_only(id, before, ends_round: false)
-  }
-
-  stays_active = @may_stay_active(id, before)
-  ends_round = not stays_active and before.is_last_active(id)
-  @has_changed_only(id, before, ends_round)
-    and if stays_active or ends_round {
-      @array_of(id) == :active and @slice_left(id) == before.full_slice(id)
-    } else {
-      @array_of(id) == :expired and @slice_left(id) == 0
-    }
-}
-
-// Whether a task that has just used up its slice is to have another in the same round.
-spec fn Scheduler.may_stay_active(self, id: TaskId, before: Scheduler) -> Bool {
-  // A swap ends the starving, so the last active task goes by the wait from before it.
-  is_starving = if before.is_last_active(id) {
-    before.is_starving() or before.is_anyone_overdue_at(@now)
-  } else {
-    @is_starving()
-  }
-
-  @settings.is_interactive(@task(id).credit) and not is_starving
-}
-
-// This round's starvation limit. Until its first tick, that's the one that it would get now.
-pub spec fn Scheduler.round_limit(self) -> Int {
-  @round.limit else @settings.limit_for(@runnable_count)
-}
-
-// A round's limit is set as its first tick begins, and stays until the active array is empty.
-spec fn Scheduler.has_kept_one_limit(self, before: Scheduler) -> Bool {
-  id = before.current() else return @round.limit is none
-  expires = @now - before.now == before.slice_left(id) and not @may_stay_active(id, before)
-  if before.is_last_active(id) and (expires or not @is_runnable(id)) { return @round.limit is none }
-  if @now == before.now { return @round.limit == before.round.limit }
-  @round.limit is some(limit) and limit == before.round_limit()
-}
-
-// Only a tick starves a round, and it then starves until it ends.
-spec fn Scheduler.has_starved_on_time(self, before: Scheduler) -> Bool {
-  if @round.limit is none { return not @is_starving() }
-  @is_starving()
-    == (before.is_starving() or (@now > before.now and before.is_anyone_overdue_at(@now)))
-}
-
-// Whether a task will have waited too long, if the current one keeps the processor until the given
-// time.
-spec fn Scheduler.is_anyone_overdue_at(self, time: Int) -> Bool {
-  any id: TaskId { @current() != id and @is_overdue_at(id, time) }
-}
-
-// Whether a task will have waited too long in this round, if it has no tick until the given time.
-spec fn Scheduler.is_overdue_at(self, id: TaskId, time: Int) -> Bool {
-  allowed = if @array_of(id) == :active and not @arrays.is_empty(:expired) {
-    2 * @round_limit()
-  } else {
-    @round_limit()
-  }
-
-  @array_of(id) is not none and time - @wait_began_at(id) > allowed
-}
-
-// The priority that a task would get if it were queued now.
-pub spec fn Scheduler.earned_priority(self, id: TaskId) -> Int {
-  @settings.priority(@task(id).nice, @task(id).credit)
-}
-
-// Whether a task is queued at the priority that it has earned, behind all of its equals.
-pub spec fn Scheduler.is_at_back(self, id: TaskId) -> Bool {
-  @arrays.is_at_back(id, @earned_priority(id))
-}
-
-// A task that starts, wakes or is resumed takes the processor only from a strictly less urgent one.
-pub spec fn Scheduler.has_joined_in_turn(self, id: TaskId, before: Scheduler) -> Bool {
-  running = before.current() else return @is_at_back(id) and @current() == id
-  preempts =
-    @array_of(id) == :active and @earned_priority(id) < before.arrays.ticket(running).priority
-  @is_at_back(id) and @current() == if preempts { id } else { running }
-}
-
-// Running spends credit. A task keeps its place until its slice ends, and then goes to the back.
-pub spec fn Scheduler.has_run_in_turn(self, before: Scheduler) -> Bool {
-  id = before.current() else return true
-  ran = @now - before.now
-  @task(id).nice == before.task(id).nice
-    and @task(id).credit == max(before.task(id).credit - ran, 0)
-    and if ran == before.slice_left(id) {
-      @is_at_back(id)
-    } else {
-      @current() == id and @arrays.ticket(id) == before.arrays.ticket(id)
-    }
-}
-
-// A task is credited for the reason that it gave, and for just the time since it went to sleep.
-pub spec fn Scheduler.has_credited_the_sleep(self, id: TaskId, before: Scheduler) -> Bool {
-  sleeper = before.task(id)
-  sleeper.state is :asleep(reason)
-    and sleeper.slept_at <= @now
-    and @task(id).nice == sleeper.nice
-    and @task(id).credit
-      == @settings.credit_after_sleep(sleeper.credit, @now - sleeper.slept_at, reason)
-}
-
-// What a sleeper would have left of its slice, if it were woken now.
-pub spec fn Scheduler.slice_on_waking(self, id: TaskId) -> Int {
-  if @task(id).state is :asleep(:event) and not @is_starving() {
-    min(@slice_left(id) + @now - @task(id).slept_at, @full_slice(id))
-  } else {
-    @slice_left(id)
-  }
-}
-
-// Once an expired task has waited past the limit, a task that uses up its slice expires. If that
-// empties the active array, the swap ends the wait.
-pub spec fn Scheduler.has_heeded_the_limit(self, before: Scheduler) -> Bool {
-  id = before.current() else return true
-  if @now - before.now < before.slice_left(id) { return true }
-  every waiter: TaskId {
-    if before.expired_at(waiter) is some(since) and @now - since > before.round_limit() {
-      if before.is_last_active(id) {
-        @array_of(waiter) == :active
-      } else {
-        @array_of(id) == :expired
-      }
-    }
-  }
-}
-
-// When a runnable task's wait began, leaving out any of it that was in the last round.
-pub spec fn Scheduler.wait_began_at(self, id: TaskId) -> Int {
-  max(@task(id).ready_since, @round.began_at)
-}
-
-// Once any task has waited more than two limits within a round, that round is starving.
-pub spec fn Scheduler.has_noticed_every_wait(self) -> Bool {
-  @is_starving() or every id: TaskId {
-    if @is_runnable(id) { @now - @wait_began_at(id) <= 2 * @round_limit() }
-  }
-}
-
-// Whether the round is starving, or some task will have waited past the limit if the current one
-// keeps the processor until the given time.
-pub spec fn Scheduler.starves_someone_by(self, time: Int) -> Bool {
-  @is_starving() or any waiter: TaskId {
-    @current() != waiter and @ready_since(waiter) is some(since) and time - since > @round_limit()
-  }
-}
-
-// Until some task has waited past the limit, an interactive one stays active and the round goes on.
-pub spec fn Scheduler.has_waited_for_the_limit(self, before: Scheduler) -> Bool {
-  id = before.current() else return true
-  if @settings.is_interactive(@task(id).credit) and not before.starves_someone_by(@now) {
-    @array_of(id) == :active and @has_changed_only(id, before, ends_round: false)
-  }
-}
-
-// Whether the tasks that have just run or arrived are dated now, and the others have kept their
-// dates.
-spec fn Scheduler.has_dated_waits(self, before: Scheduler) -> Bool {
-  every id: TaskId {
-    if @ready_since(id) is some(since) {
-      since == if @has_served(id, before) { @now } else { before.ready_since(id) else @now }
-    }
-  }
 }

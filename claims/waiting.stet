@@ -53,70 +53,10 @@ pub proof fn sharing_creates_no_tick(before: Scheduler, after: Scheduler) {
   }
 }
 
-// Whether a task ran for a tick or more, or else slept, ended or was stopped. It isn't enough to be
-// chosen, and then preempted at once.
-pub spec fn Scheduler.has_served(self, id: TaskId, before: Scheduler) -> Bool {
-  (before.current() == id and @now > before.now)
-    or (before.is_runnable(id) and not @is_runnable(id))
-}
-
-// What one call may do to the round, and to the tasks that are waiting in it.
-pub spec fn Scheduler.follows(self, before: Scheduler) -> Bool {
-  @settings == before.settings
-    and @now >= before.now
-    and (@has_begun_a_round(before) or @has_continued_the_round(before))
-}
-
-// A round ends only when no active task is waiting for its turn, and then the expired ones are
-// active.
-spec fn Scheduler.has_begun_a_round(self, before: Scheduler) -> Bool {
-  running = before.current() else return @is_at_start_of_round()
-  @is_at_start_of_round()
-    and before.is_last_active(running)
-    and @has_served(running, before)
-    and @now - before.now <= before.slice_left(running)
-    and every id: TaskId {
-      if before.array_of(id) == :expired { @array_of(id) == :active }
-    }
-}
-
-// No call forgets any of a task's wait, so `is_valid` has the round starving within two limits.
-spec fn Scheduler.has_continued_the_round(self, before: Scheduler) -> Bool {
-  before.current() is not none
-    and @round.began_at == before.round.began_at
-    and (every id: TaskId {
-      if before.is_runnable(id) and not @has_served(id, before) {
-        @array_of(id) == before.array_of(id) and @wait_began_at(id) == before.wait_began_at(id)
-      }
-    })
-    and if @is_starving() { @has_gained_no_ticks(before) } else { not before.is_starving() }
-}
-
 // The latest that the round can go without starving, while a task waits.
 spec fn Scheduler.starves_by(self, id: TaskId, limit: Ticks) -> Int {
   @wait_began_at(id) + if @array_of(id) == :expired { limit } else { 2 * limit }
 }
-
-pub spec fn Scheduler.has_gained_no_ticks(self, before: Scheduler) -> Bool {
-  any giver: TaskId {
-    any receiver: TaskId { @has_shared_ticks(giver, receiver, before) }
-  }
-}
-
-// Whether one task has paid for the time and for what its child or its parent has gained, and
-// nobody else has gained any ticks. If it gave none away, then it's the receiver itself.
-spec fn Scheduler.has_shared_ticks(
-  self,
-  giver: TaskId,
-  receiver: TaskId,
-  before: Scheduler,
-) -> Bool {
-  given = if receiver == giver { 0 } else { @slice_left(receiver) - before.slice_left(receiver) }
-  @slice_left(giver) + given <= before.slice_left(giver) - (@now - before.now)
-    and every id: TaskId { id == receiver or @slice_left(id) <= before.slice_left(id) }
-}
-
-pub spec fn Scheduler.task_count(self) -> Int { @tasks.count(task => task.state is not :unused) }
 
 // What's left of all the slices in this round, including those of sleeping tasks.
 pub spec fn Scheduler.ticks_left(self) -> Int { @ticks_below(1 << 32) }

@@ -1,0 +1,66 @@
+// When a round starves.
+
+part of runqueues
+
+// Only a tick starves a round, and it then starves until it ends.
+spec fn Scheduler.has_starved_on_time(self, before: Scheduler) -> Bool {
+  if @round.limit is none { return not @is_starving() }
+  @is_starving()
+    == (before.is_starving() or (@now > before.now and before.is_anyone_overdue_at(@now)))
+}
+
+// Whether a task will have waited too long, if the current one keeps the processor until the given
+// time.
+spec fn Scheduler.is_anyone_overdue_at(self, time: Int) -> Bool {
+  any id: TaskId { @current() != id and @is_overdue_at(id, time) }
+}
+
+// Whether a task will have waited too long in this round, if it has no tick until the given time.
+spec fn Scheduler.is_overdue_at(self, id: TaskId, time: Int) -> Bool {
+  allowed = if @array_of(id) == :active and not @arrays.is_empty(:expired) {
+    2 * @round_limit()
+  } else {
+    @round_limit()
+  }
+
+  @array_of(id) is not none and time - @wait_began_at(id) > allowed
+}
+
+// Once an expired task has waited past the limit, a task that uses up its slice expires. If that
+// empties the active array, the swap ends the wait.
+pub spec fn Scheduler.has_heeded_the_limit(self, before: Scheduler) -> Bool {
+  id = before.current() else return true
+  if @now - before.now < before.slice_left(id) { return true }
+  every waiter: TaskId {
+    if before.expired_at(waiter) is some(since) and @now - since > before.round_limit() {
+      if before.is_last_active(id) {
+        @array_of(waiter) == :active
+      } else {
+        @array_of(id) == :expired
+      }
+    }
+  }
+}
+
+// Until some task has waited past the limit, an interactive one stays active and the round goes on.
+pub spec fn Scheduler.has_waited_for_the_limit(self, before: Scheduler) -> Bool {
+  id = before.current() else return true
+  if @settings.is_interactive(@task(id).credit) and not before.starves_someone_by(@now) {
+    @array_of(id) == :active and @has_changed_only(id, before, ends_round: false)
+  }
+}
+
+// Whether the round is starving, or some task will have waited past the limit if the current one
+// keeps the processor until the given time.
+pub spec fn Scheduler.starves_someone_by(self, time: Int) -> Bool {
+  @is_starving() or any waiter: TaskId {
+    @current() != waiter and @ready_since(waiter) is some(since) and time - since > @round_limit()
+  }
+}
+
+// Once any task has waited more than two limits within a round, that round is starving.
+pub spec fn Scheduler.has_noticed_every_wait(self) -> Bool {
+  @is_starving() or every id: TaskId {
+    if @is_runnable(id) { @now - @wait_began_at(id) <= 2 * @round_limit() }
+  }
+}
