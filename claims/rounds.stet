@@ -34,6 +34,10 @@ spec fn Scheduler.has_continued_the_round(self, before: Scheduler) -> Bool {
     and if @is_starving() { @has_gained_no_ticks(before) } else { not before.is_starving() }
 }
 
+spec fn Scheduler.is_at_start_of_round(self) -> Bool {
+  @round.limit is none and @arrays.is_empty(:expired)
+}
+
 // This round's starvation limit. Until its first tick, that's the one that it would get now.
 pub spec fn Scheduler.round_limit(self) -> Int {
   @round.limit else @settings.limit_for(@runnable_count)

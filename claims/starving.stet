@@ -58,6 +58,15 @@ pub spec fn Scheduler.starves_someone_by(self, time: Int) -> Bool {
   }
 }
 
+// An expired task's wait lies within this round, which is starving once that's past the limit.
+spec fn Scheduler.has_noticed_expired_waits(self) -> Bool {
+  every id: TaskId {
+    if @expired_at(id) is some(since) {
+      @round.began_at <= since and (@is_starving() or @now - since <= @round_limit())
+    }
+  }
+}
+
 // Once any task has waited more than two limits within a round, that round is starving.
 pub spec fn Scheduler.has_noticed_every_wait(self) -> Bool {
   @is_starving() or every id: TaskId {

@@ -1,34 +1,57 @@
-// The terms that describe a task, and what holds of a scheduler between calls.
+// What holds of a scheduler between calls, and the terms for its tasks that the other files share.
 
 part of runqueues
 
+// `new` gives this, and every call keeps it.
 pub spec fn Scheduler.is_valid(self) -> Bool {
+  @has_queued_the_runnable()
+    and @has_slices_in_range()
+    and @has_priorities_as_earned()
+    and @has_nothing_from_the_future()
+    and @has_a_consistent_round()
+    and @has_waits_in_order()
+    and @has_noticed_expired_waits()
+    and @has_noticed_every_wait()
+}
+
+// The arrays hold exactly the tasks that can run, and `runnable_count` counts them.
+spec fn Scheduler.has_queued_the_runnable(self) -> Bool {
   @tasks.size == @arrays.capacity()
     and (every id: TaskId { @is_runnable(id) == (@array_of(id) is not none) })
-    and (every id: TaskId {
-      if @has(id) { 0 < @task(id).slice <= @full_slice(id) }
-    })
-    and (every id: TaskId {
+    and @runnable_count == @tasks.count(task => task.is_runnable())
+}
+
+// Every task has from one tick to a full slice. An expired one is awake, and has a full one.
+spec fn Scheduler.has_slices_in_range(self) -> Bool {
+  (every id: TaskId {
+    if @has(id) { 0 < @task(id).slice <= @full_slice(id) }
+  })
+    and every id: TaskId {
       if @is_expired(id) {
         @task(id).state is :awake and @task(id).slice == @full_slice(id)
       }
-    })
-    and (every id: TaskId {
-      if @is_runnable(id) { @arrays.ticket(id).priority <= @earned_priority(id) }
-    })
-    and (every id: TaskId { @task(id).slept_at <= @now })
+    }
+}
+
+// A task is at least as urgent as it has earned. It may be more, since running and forking don't
+// change its priority until it's next queued.
+spec fn Scheduler.has_priorities_as_earned(self) -> Bool {
+  every id: TaskId {
+    if @is_runnable(id) { @arrays.ticket(id).priority <= @earned_priority(id) }
+  }
+}
+
+// No task has a time that's still to come, or a serial that's still to be given out.
+spec fn Scheduler.has_nothing_from_the_future(self) -> Bool {
+  (every id: TaskId { @task(id).slept_at <= @now })
     and (every id: TaskId { @task(id).ready_since <= @now })
-    and (every id: TaskId { @task(id).serial <= @last_serial })
-    and @runnable_count == @tasks.count(task => task.is_runnable())
-    and @round.began_at <= @now
+    and every id: TaskId { @task(id).serial <= @last_serial }
+}
+
+// A round has a limit from its first tick on, and never outlasts its active tasks.
+spec fn Scheduler.has_a_consistent_round(self) -> Bool {
+  @round.began_at <= @now
     and (if @round.limit is none { @round.began_at == @now and not @is_starving() })
-    and @has_waits_in_order()
-    and (every id: TaskId {
-      if @expired_at(id) is some(since) {
-        @round.began_at <= since and (@is_starving() or @now - since <= @round_limit())
-      }
-    })
-    and @has_noticed_every_wait()
     and if @arrays.is_empty(:active) { @is_at_start_of_round() }
 }
 
@@ -48,10 +71,6 @@ spec fn Scheduler.has_waits_in_order(self) -> Bool {
         }
       }
     }
-}
-
-spec fn Scheduler.is_at_start_of_round(self) -> Bool {
-  @round.limit is none and @arrays.is_empty(:expired)
 }
 
 spec fn Scheduler.task(self, id: TaskId) -> Task { @tasks.get(id) else Task {} }
