@@ -10,6 +10,7 @@ part claims/state, claims/slices, claims/turns, claims/rounds, claims/starving, 
 
 import ./policy
 import ./priority_arrays { PriorityArrays }
+import ./wait_order { WaitOrder }
 
 pub type Array = priority_arrays.Array
 pub type Load = policy.Load
@@ -78,8 +79,8 @@ pub type Scheduler {
   runnable_count: Size = 0,
   last_serial: u64 = 0,
   arrays: PriorityArrays,
-  // The same tasks again, all at one priority, so that each array's longest wait is at its front.
-  waits: PriorityArrays,
+  // The same tasks as in `arrays`, in the order that their waits began.
+  waits: WaitOrder,
 }
   claim every pub method {
     if (old self).is_valid() { @is_valid() and @has_dated_waits(old self) }
@@ -124,7 +125,7 @@ pub fn Scheduler.new(capacity: Capacity, settings: Settings = Settings {}) -> Sc
   claim result.is_valid() and result.settings == settings and result.now == 0
   claim result.tasks.size == capacity and every id: TaskId { not result.has(id) }
 
-  var scheduler = Scheduler { settings, arrays: PriorityArrays.new(), waits: PriorityArrays.new() }
+  var scheduler = Scheduler { settings, arrays: PriorityArrays.new(), waits: WaitOrder.new() }
   scheduler.grow_to(capacity)
   scheduler
 }
@@ -507,7 +508,7 @@ pub inline fn Scheduler.advance(edit self, most: Ticks) -> Ticks {
   prove if before.is_valid() and starves { before.starves_someone_by(@now) }
   task.ready_since = @now
   is_spent = task.slice == 0
-  if is_spent { @dequeue(id) } else { @waits.move_to_back(id, 0) }
+  if is_spent { @dequeue(id) } else { @waits.restart(id) }
   prove if before.is_valid() { @has_waits_in_order() }
   prove if before.is_valid() {
     every other: TaskId {
@@ -610,13 +611,13 @@ fn Scheduler.enqueue(edit self, id: TaskId, array: Array) {
   @tasks[id].ready_since = @now
   @runnable_count += 1
   @arrays.push(id, @settings.priority(@tasks[id].nice, @tasks[id].credit), array)
-  @waits.push(id, 0, array)
+  @waits.begin(id, array)
 }
 
 fn Scheduler.dequeue(edit self, id: TaskId) {
   @runnable_count -= 1
   @arrays.remove(id)
-  @waits.remove(id)
+  @waits.end(id)
 }
 
 fn Scheduler.swap_if_spent(edit self) {
@@ -654,6 +655,6 @@ fn Scheduler.check_waits(edit self) {
 
 // The longest that a task in an array has waited in this round, or none if the array is empty.
 fn Scheduler.longest_wait(self, array: Array) -> Int? {
-  id = try @waits.first(array)
+  id = try @waits.longest_waiter(array)
   @now - max(@tasks[id].ready_since, @round.began_at)
 }

@@ -59,16 +59,9 @@ spec fn Scheduler.has_a_consistent_round(self) -> Bool {
 spec fn Scheduler.has_waits_in_order(self) -> Bool {
   @waits.capacity() == @tasks.size
     and (every id: TaskId { @waits.array_of(id) == @array_of(id) })
-    and (every id: TaskId {
-      if @waits.array_of(id) is not none { @waits.ticket(id).priority == 0 }
-    })
     and every a: TaskId {
       every b: TaskId {
-        if @waits.array_of(a) is not none
-            and @waits.array_of(a) == @waits.array_of(b)
-            and @waits.is_ahead(a, b) {
-          @task(a).ready_since <= @task(b).ready_since
-        }
+        if @waits.began_before(a, b) { @task(a).ready_since <= @task(b).ready_since }
       }
     }
 }
