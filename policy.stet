@@ -20,7 +20,14 @@ internal type Bonus = Int where -max_bonus <= it <= max_bonus
 // Why a task sleeps. An event is anything but the disk, such as a key, a timer or a message.
 pub type Reason = event | disk
 
-pub type Period = Int where 1 <= it <= 0xffff_ffff
+const longest_period = 0xffff_ffff
+
+pub type Period = Int where 1 <= it <= longest_period
+
+// The ticks that a task's bonus comes from: what its sleeps have earned, less what its running and
+// its forks have cost. It starts at 0, and stays between the balances for the lowest bonus and the
+// highest, which are -500 and 500 by default.
+internal type Balance = Int where -max_bonus * longest_period <= it <= max_bonus * longest_period
 
 // A number of tasks that can run.
 pub type Load = Int where it >= 1
@@ -59,48 +66,6 @@ internal fn Settings.full_slice(self, nice: Nice) -> Ticks {
   (@base_slice * (20 - nice)).ceil_div(20)
 }
 
-// A task's credit is the ticks that it has slept less those that it has run or given to its
-// children, within fixed limits. This is the least credit that earns a given bonus.
-internal fn Settings.credit_for(self, bonus: Bonus) -> Ticks {
-  (bonus + max_bonus) * @ticks_per_bonus
-}
-
-internal fn Settings.bonus(self, credit: Ticks) -> Bonus {
-  min(credit / @ticks_per_bonus - max_bonus, max_bonus)
-}
-
-internal fn Settings.is_interactive(self, credit: Ticks) -> Bool {
-  claim result == (@bonus(credit) >= 2)
-
-  credit >= @credit_for(interactive_bonus)
-}
-
-internal fn Settings.priority(self, nice: Nice, credit: Ticks) -> Priority {
-  (nice + 20 - @bonus(credit)).clamp(0, priority_count - 1)
-}
-
-// A disk wait counts for half, and stops short of making a task interactive, so that copying files
-// doesn't compete with typing.
-internal fn Settings.credit_after_sleep(
-  self,
-  credit: Ticks,
-  slept: Ticks,
-  reason: Reason,
-) -> Ticks {
-  claim credit <= result <= credit + slept
-
-  // No sleep is banked beyond the ten points from the lowest bonus to the highest.
-  claim result <= max(credit, 10 * @ticks_per_bonus)
-  claim if reason is :disk { @is_interactive(result) == @is_interactive(credit) }
-
-  (earned, ceiling) = match reason {
-    :event => (slept, @credit_for(max_bonus))
-    :disk => (slept / 2, @credit_for(interactive_bonus) - 1)
-  }
-
-  if credit >= ceiling { credit } else { credit + min(earned, ceiling - credit) }
-}
-
 // A sleep for an event gives back a tick of the slice for each tick slept, and a disk wait none.
 internal fn slice_after_sleep(left: Ticks, full: Ticks, slept: Ticks, reason: Reason) -> Ticks {
   match reason {
@@ -109,26 +74,71 @@ internal fn slice_after_sleep(left: Ticks, full: Ticks, slept: Ticks, reason: Re
   }
 }
 
-internal fn credit_after_running(credit: Ticks, ran: Ticks) -> Ticks { max(credit - ran, 0) }
+// The least balance that earns a given bonus.
+internal fn Settings.balance_for(self, bonus: Bonus) -> Balance { bonus * @ticks_per_bonus }
+
+internal fn Settings.bonus(self, balance: Balance) -> Bonus {
+  balance.floor_div(@ticks_per_bonus).clamp(-max_bonus, max_bonus)
+}
+
+internal fn Settings.is_interactive(self, balance: Balance) -> Bool {
+  claim result == (@bonus(balance) >= 2)
+
+  balance >= @balance_for(interactive_bonus)
+}
+
+internal fn Settings.priority(self, nice: Nice, balance: Balance) -> Priority {
+  (nice + 20 - @bonus(balance)).clamp(0, priority_count - 1)
+}
+
+// A disk wait counts for half, and stops short of making a task interactive, so that copying files
+// doesn't compete with typing.
+internal fn Settings.balance_after_sleep(
+  self,
+  balance: Balance,
+  slept: Ticks,
+  reason: Reason,
+) -> Balance {
+  claim balance <= result <= balance + slept
+
+  // No sleep is banked beyond the highest bonus.
+  claim result <= max(balance, 5 * @ticks_per_bonus)
+  claim if reason is :disk { @is_interactive(result) == @is_interactive(balance) }
+
+  (earned, ceiling) = match reason {
+    :event => (slept, @balance_for(max_bonus))
+    :disk => (slept / 2, @balance_for(interactive_bonus) - 1)
+  }
+
+  if balance >= ceiling { balance } else { balance + min(earned, ceiling - balance) }
+}
+
+internal fn Settings.balance_after_running(self, balance: Balance, ran: Ticks) -> Balance {
+  max(balance - ran, @balance_for(-max_bonus))
+}
 
 // The ticks that a parent gives its child count against its bonus, or else a task that only slept
 // and forked could hand the highest bonus to any number of children. Forks alone never take a task
-// below a new one's credit.
-internal fn Settings.credit_after_fork(self, credit: Ticks, given: Ticks) -> Ticks {
-  claim min(@bonus(credit), 0) <= @bonus(result) <= @bonus(credit)
+// below a new one's balance.
+internal fn Settings.balance_after_fork(self, balance: Balance, given: Ticks) -> Balance {
+  claim min(@bonus(balance), 0) <= @bonus(result) <= @bonus(balance)
 
-  floor = @credit_for(0)
-  if credit <= floor { credit } else { max(credit - given, floor) }
+  if balance <= 0 { balance } else { max(balance - given, 0) }
 }
 
-pub proof fn disk_waits_earn_less(settings: Settings, credit: Ticks, slept: Ticks) {
-  require slept > 0, credit < settings.credit_for(max_bonus)
+pub proof fn disk_waits_earn_less(settings: Settings, balance: Balance, slept: Ticks) {
+  require slept > 0, balance < settings.balance_for(max_bonus)
 
-  claim settings.credit_after_sleep(credit, slept, :disk)
-    < settings.credit_after_sleep(credit, slept, :event)
+  claim settings.balance_after_sleep(balance, slept, :disk)
+    < settings.balance_after_sleep(balance, slept, :event)
 }
 
-pub proof fn credit_never_hurts(settings: Settings, nice: Nice, less: Ticks, more: Ticks) {
+pub proof fn a_higher_balance_never_hurts(
+  settings: Settings,
+  nice: Nice,
+  less: Balance,
+  more: Balance,
+) {
   require less <= more
 
   claim settings.priority(nice, more) <= settings.priority(nice, less)

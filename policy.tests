@@ -7,30 +7,31 @@ test "a nicer task gets a shorter slice, but always a tick" {
   expect Settings { base_slice: 1 }.full_slice(19) == 1
 }
 
-test "credit moves a priority by up to five places" {
-  expect [0, 99, 100, 500, 999, 1000].map(credit => defaults.priority(0, credit))
-    == [25, 25, 24, 20, 16, 15]
+test "each 100 ticks of balance move a priority by one place, up to five either way" {
+  expect [-500, -401, -400, -1, 0, 499, 500].map(balance => defaults.priority(0, balance))
+    == [25, 25, 24, 21, 20, 16, 15]
 
-  expect defaults.priority(-20, 1000) == 0 and defaults.priority(19, 0) == 39
+  expect defaults.priority(-20, 500) == 0 and defaults.priority(19, -500) == 39
 }
 
-test "a bonus of two is interactive" {
-  expect not defaults.is_interactive(699) and defaults.is_interactive(700)
+test "a balance of 200, which is a bonus of two, is interactive" {
+  expect not defaults.is_interactive(199) and defaults.is_interactive(200)
 }
 
-test "an event earns a tick for a tick, and the disk half that" {
-  expect defaults.credit_after_sleep(100, 61, :event) == 161
-  expect defaults.credit_after_sleep(100, 61, :disk) == 130
+test "an event earns a tick for a tick, and the disk half that, rounded down" {
+  expect defaults.balance_after_sleep(-400, 61, :event) == -400 + 61
+  expect defaults.balance_after_sleep(-400, 61, :disk) == -400 + 30
 }
 
-test "the longest sleep earns only up to its ceiling" {
-  expect defaults.credit_after_sleep(1, Int.max_value(), :event) == 1000
-  expect defaults.credit_after_sleep(1, Int.max_value(), :disk) == 699
-  expect defaults.credit_after_sleep(900, 50, :disk) == 900
+test "the longest sleep earns up to the highest bonus, or for the disk to just short of interactive" {
+  expect defaults.balance_after_sleep(-499, Int.max_value(), :event) == 500
+  expect defaults.balance_after_sleep(-499, Int.max_value(), :disk) == 199
+  expect defaults.balance_after_sleep(400, 50, :disk) == 400
 }
 
-test "running spends credit until there's none" {
-  expect credit_after_running(30, 10) == 20 and credit_after_running(30, 31) == 0
+test "running spends the balance, down to the lowest bonus" {
+  expect defaults.balance_after_running(-470, 10) == -480
+  expect defaults.balance_after_running(-470, 31) == -500
 }
 
 test "a round's limit is exact even if the product is beyond the clock's range" {

@@ -700,7 +700,7 @@ test "an expired task that's resumed while the processor is idle runs at once" {
   expect scheduler.resume(0) and scheduler.run_slices(1) == [(0, 100)]
 }
 
-test "a stopped sleeper is credited up to its wakeup, and stays stopped" {
+test "a stopped sleeper earns its bonus up to its wakeup, and stays stopped" {
   var scheduler = with_tasks([0])
   scheduler.sleep(:event)
   expect scheduler.stop(0) and scheduler.advance(200) == 200

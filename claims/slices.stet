@@ -36,7 +36,7 @@ spec fn Scheduler.may_stay_active(self, id: TaskId, before: Scheduler) -> Bool {
     @is_starving()
   }
 
-  @settings.is_interactive(@task(id).credit) and not is_starving
+  @settings.is_interactive(@task(id).balance) and not is_starving
 }
 
 // What a sleeper would have left of its slice, if it were woken now.

@@ -69,7 +69,7 @@ spec fn Scheduler.has_not_starved_early(self, before: Scheduler) -> Bool {
 // Until some task has waited past the limit, an interactive one stays active and the round goes on.
 pub spec fn Scheduler.has_waited_for_the_limit(self, before: Scheduler) -> Bool {
   id = before.current() else return true
-  if @settings.is_interactive(@task(id).credit) and not before.starves_someone_by(@now) {
+  if @settings.is_interactive(@task(id).balance) and not before.starves_someone_by(@now) {
     @array_of(id) == :active and @has_changed_only(id, before, ends_round: false)
   }
 }

@@ -6,6 +6,7 @@ part of runqueues
 pub spec fn Scheduler.is_valid(self) -> Bool {
   @has_queued_the_runnable()
     and @has_slices_in_range()
+    and @has_no_balance_too_low()
     and @has_priorities_as_earned()
     and @has_nothing_from_the_future()
     and @has_a_consistent_round()
@@ -31,6 +32,11 @@ spec fn Scheduler.has_slices_in_range(self) -> Bool {
         @task(id).state is :awake and @task(id).slice == @full_slice(id)
       }
     }
+}
+
+// No task owes more than the lowest bonus stands for.
+spec fn Scheduler.has_no_balance_too_low(self) -> Bool {
+  every id: TaskId { @task(id).balance >= -5 * @settings.ticks_per_bonus }
 }
 
 // A task is at least as urgent as it has earned. It may be more, since running and forking don't

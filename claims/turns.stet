@@ -2,25 +2,22 @@
 
 part of runqueues
 
-// The ticks that a task's bonus comes from: what its sleeps have earned, less what its running and
-// its forks have cost.
-pub spec fn Scheduler.balance(self, id: TaskId) -> Int {
-  @task(id).credit - @settings.credit_for(0)
-}
+// The ticks that a task's bonus comes from, as policy.stet's `Balance` describes.
+pub spec fn Scheduler.balance(self, id: TaskId) -> Int { @task(id).balance }
 
-// A task is credited for the reason that it gave, and for just the time since it went to sleep.
+// A task's balance gains by the reason that it gave, and by just the time since it went to sleep.
 pub spec fn Scheduler.has_credited_the_sleep(self, id: TaskId, before: Scheduler) -> Bool {
   sleeper = before.task(id)
   sleeper.state is :asleep(reason)
     and sleeper.slept_at <= @now
     and @task(id).nice == sleeper.nice
-    and @task(id).credit
-      == @settings.credit_after_sleep(sleeper.credit, @now - sleeper.slept_at, reason)
+    and @task(id).balance
+      == @settings.balance_after_sleep(sleeper.balance, @now - sleeper.slept_at, reason)
 }
 
 // The priority that a task would get if it were queued now.
 pub spec fn Scheduler.earned_priority(self, id: TaskId) -> Int {
-  @settings.priority(@task(id).nice, @task(id).credit)
+  @settings.priority(@task(id).nice, @task(id).balance)
 }
 
 // Whether a task is queued at the priority that it has earned, behind all of its equals.
@@ -36,12 +33,13 @@ pub spec fn Scheduler.has_joined_in_turn(self, id: TaskId, before: Scheduler) ->
   @is_at_back(id) and @current() == if preempts { id } else { running }
 }
 
-// Running spends credit. A task keeps its place until its slice ends, and then goes to the back.
+// Running spends the balance. A task keeps its place until its slice ends, and then goes to the
+// back.
 pub spec fn Scheduler.has_run_in_turn(self, before: Scheduler) -> Bool {
   id = before.current() else return true
   ran = @now - before.now
   @task(id).nice == before.task(id).nice
-    and @task(id).credit == max(before.task(id).credit - ran, 0)
+    and @task(id).balance == max(before.task(id).balance - ran, -5 * @settings.ticks_per_bonus)
     and if ran == before.slice_left(id) {
       @is_at_back(id)
     } else {
