@@ -6,7 +6,7 @@ import runqueues { Reason, Settings }
 pub data PlainTask {
   id: Int,
   nice: Int,
-  credit: Int,
+  balance: Int = 0,
   slice: Int = 0,
   priority: Int = 0,
   is_expired: Bool = false,
@@ -43,11 +43,11 @@ pub fn PlainScheduler.current(self) -> Int? {
 }
 
 pub fn PlainScheduler.bonus(self, task: PlainTask) -> Int {
-  task.credit / @settings.ticks_per_bonus - 5
+  task.balance.floor_div(@settings.ticks_per_bonus)
 }
 
 pub fn PlainScheduler.spawn(edit self, id: Int, nice: Int) {
-  @renew(PlainTask { id, nice, credit: 5 * @settings.ticks_per_bonus }, @is_starving)
+  @renew(PlainTask { id, nice }, @is_starving)
 }
 
 pub fn PlainScheduler.fork(edit self, id: Int) {
@@ -56,7 +56,7 @@ pub fn PlainScheduler.fork(edit self, id: Int) {
   child = PlainTask { ..@tasks[parent], id, slice: left / 2, parent: @current() }
   @tasks[parent].slice = (left + 1) / 2
   for _ in 0..child.slice {
-    if @tasks[parent].credit > 5 * @settings.ticks_per_bonus { @tasks[parent].credit -= 1 }
+    if @tasks[parent].balance > 0 { @tasks[parent].balance -= 1 }
   }
 
   if left == 1 { @renew(child, true) } else { @queue(child) }
@@ -89,10 +89,10 @@ pub fn PlainScheduler.wake(edit self, id: Int) -> Bool {
   for tick in 1..=@now - since {
     earns = match reason {
       :event => @bonus(task) < 5
-      :disk => tick % 2 == 0 and task.credit + 1 < 7 * @settings.ticks_per_bonus
+      :disk => tick % 2 == 0 and task.balance + 1 < 2 * @settings.ticks_per_bonus
     }
 
-    if earns { task.credit += 1 }
+    if earns { task.balance += 1 }
     if reason is :event and not @is_starving and task.slice < task.full_slice(@settings) {
       task.slice += 1
     }
@@ -142,7 +142,7 @@ pub fn PlainScheduler.tick(edit self) -> Bool {
   if @current() is not none {
     at = @position_of_current()
     @tasks[at].slice -= 1
-    if @tasks[at].credit > 0 { @tasks[at].credit -= 1 }
+    if @tasks[at].balance > -5 * @settings.ticks_per_bonus { @tasks[at].balance -= 1 }
     has_ended = @tasks[at].slice == 0
     if has_ended {
       task = @tasks.remove(at)
