@@ -492,47 +492,83 @@ pub inline fn Scheduler.advance(edit self, most: Ticks) -> Ticks {
   claim if before.is_valid() { @has_charged_the_time(before) and @has_run_in_turn(before) }
 
   id = @current() else {
-    @now += most
-    @round.began_at = @now
+    @pass_idle_time(most)
     return most
   }
 
   if most == 0 { return 0 }
+  @set_round_limit()
+  ran = @charge(id, most)
+  @check_waits()
+  if @tasks[id].slice == 0 { @end_slice(id) }
+  ran
+}
+
+// ---- The steps of a tick ----
+
+// Nobody is waiting, so the round begins after the idle time.
+fn Scheduler.pass_idle_time(edit self, ticks: Ticks) {
+  @now += ticks
+  @round.began_at = @now
+}
+
+// Only a round's first tick sets its limit.
+fn Scheduler.set_round_limit(edit self) {
   if @round.limit is none { @round.limit = @settings.limit_for(@runnable_count) }
+}
+
+// Runs the current task for up to `most` ticks, and returns how many it had. That ends its wait. If
+// its slice is used up, it leaves the active array until `end_slice` queues it again.
+inline fn Scheduler.charge(edit self, id: TaskId, most: Ticks) -> Ticks {
   edit task = @tasks[id]
   ran = min(most, task.slice)
   task.slice -= ran
   task.balance = @settings.balance_after_running(task.balance, ran)
   @now += ran
-  spec starves = before.is_starving() or before.is_anyone_overdue_at(@now)
-  prove if before.is_valid() and starves { before.starves_someone_by(@now) }
   task.ready_since = @now
-  is_spent = task.slice == 0
-  if is_spent { @dequeue(id) } else { @waits.restart(id) }
-  prove if before.is_valid() { @has_waits_in_order() }
-  prove if before.is_valid() {
-    every other: TaskId {
-      @is_overdue_at(other, @now) == (other != id and before.is_overdue_at(other, @now))
-    }
-  }
-
-  @check_waits()
-  prove if before.is_valid() { @is_starving() == starves }
-  if is_spent {
-    @give_new_slice(id, may_stay_active: @settings.is_interactive(@tasks[id].balance))
-    prove @arrays.only_moved(id, before.arrays)
-    prove if before.is_valid() { @has_waits_in_order() }
-    prove if @array_of(id) == :expired { @arrays.is_empty(:active) == before.is_last_active(id) }
-    prove if before.is_valid() {
-      (@array_of(id) == :active) == (@settings.is_interactive(@task(id).balance) and not starves)
-    }
-
-    @swap_if_spent()
-    prove if before.is_valid() { @is_valid() }
-  }
-
+  if task.slice == 0 { @dequeue(id) } else { @waits.restart(id) }
   ran
 }
+
+// Starves the round if a task has waited too long. While some task is expired, the limit is for
+// its wait, and the active ones may wait two.
+fn Scheduler.check_waits(edit self) {
+  spec before = old self
+
+  claim identical(self, Scheduler {
+    ..before,
+    round: Round { ..before.round, is_starving: @is_starving() },
+  })
+
+  claim if before.has_waits_in_order() and before.round.limit is not none {
+    @is_starving() == (before.is_starving() or any id: TaskId { before.is_overdue_at(id, @now) })
+  }
+
+  limit = @round.limit else return
+
+  // No wait is longer than the round, so most ticks needn't look at any.
+  if @is_starving() or @now - @round.began_at <= limit { return }
+  active = @longest_wait(:active) else 0
+  @round.is_starving = match @longest_wait(:expired) {
+    none => active > limit
+    some(expired) => expired > limit or active - limit > limit  // Doubling could overflow.
+  }
+}
+
+// The longest that a task in an array has waited in this round, or none if the array is empty.
+fn Scheduler.longest_wait(self, array: Array) -> Int? {
+  id = try @waits.longest_waiter(array)
+  @now - max(@tasks[id].ready_since, @round.began_at)
+}
+
+// Gives a task that has used up its slice another: in this round if it's interactive and the round
+// isn't starving, and otherwise in the next.
+fn Scheduler.end_slice(edit self, id: TaskId) {
+  @give_new_slice(id, may_stay_active: @settings.is_interactive(@tasks[id].balance))
+  @swap_if_spent()
+}
+
+// ---- What the calls share ----
 
 fn Scheduler.check_unused(self, id: TaskId) fails Refusal {
   if id >= @tasks.size { fail :id_out_of_range(id) }
@@ -626,35 +662,4 @@ fn Scheduler.swap_if_spent(edit self) {
     @waits.swap()
     @round = Round { began_at: @now }
   }
-}
-
-// Starves the round if a task has waited too long. While some task is expired, the limit is for
-// its wait, and the active ones may wait two.
-fn Scheduler.check_waits(edit self) {
-  spec before = old self
-
-  claim identical(self, Scheduler {
-    ..before,
-    round: Round { ..before.round, is_starving: @is_starving() },
-  })
-
-  claim if before.has_waits_in_order() and before.round.limit is not none {
-    @is_starving() == (before.is_starving() or any id: TaskId { before.is_overdue_at(id, @now) })
-  }
-
-  limit = @round.limit else return
-
-  // No wait is longer than the round, so most ticks needn't look at any.
-  if @is_starving() or @now - @round.began_at <= limit { return }
-  active = @longest_wait(:active) else 0
-  @round.is_starving = match @longest_wait(:expired) {
-    none => active > limit
-    some(expired) => expired > limit or active - limit > limit  // Doubling could overflow.
-  }
-}
-
-// The longest that a task in an array has waited in this round, or none if the array is empty.
-fn Scheduler.longest_wait(self, array: Array) -> Int? {
-  id = try @waits.longest_waiter(array)
-  @now - max(@tasks[id].ready_since, @round.began_at)
 }
