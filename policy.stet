@@ -77,8 +77,12 @@ internal fn slice_after_sleep(left: Ticks, full: Ticks, slept: Ticks, reason: Re
 // The least balance that earns a given bonus.
 internal fn Settings.balance_for(self, bonus: Bonus) -> Balance { bonus * @ticks_per_bonus }
 
+// This rounds down. It divides from the lowest balance, since `floor_div` would slow every call
+// that queues a task.
 internal fn Settings.bonus(self, balance: Balance) -> Bonus {
-  balance.floor_div(@ticks_per_bonus).clamp(-max_bonus, max_bonus)
+  lowest = @balance_for(-max_bonus)
+  if balance <= lowest { return -max_bonus }
+  min((balance - lowest) / @ticks_per_bonus - max_bonus, max_bonus)
 }
 
 internal fn Settings.is_interactive(self, balance: Balance) -> Bool {

@@ -2,6 +2,8 @@
 //
 // A kernel tells it what happens, and after each call runs the task that `current` returns. A
 // round lasts until the active array is empty, and then the two arrays swap.
+//
+// Each `inline` here is for speed, so run bench/main.stet before and after changing one.
 
 pub module
 
@@ -326,7 +328,7 @@ pub fn Scheduler.sleep(edit self, reason: Reason) fails Refusal {
 // each tick slept, up to the full slice, unless the round is starving. If the task isn't stopped,
 // it goes to the active array, where it may preempt the current task. Returns false if it wasn't
 // asleep, which is normal when two events race to wake it.
-pub fn Scheduler.wake(edit self, id: TaskId) -> Bool {
+pub inline fn Scheduler.wake(edit self, id: TaskId) -> Bool {
   spec before = old self
 
   claim never allocates
@@ -405,7 +407,7 @@ pub fn Scheduler.stop(edit self, id: TaskId) -> Bool fails Refusal {
 
 // Returns a stopped task to the array that it left, where it may preempt the current task. If it's
 // asleep, it sleeps on. Returns false if it wasn't stopped.
-pub fn Scheduler.resume(edit self, id: TaskId) -> Bool fails Refusal {
+pub inline fn Scheduler.resume(edit self, id: TaskId) -> Bool fails Refusal {
   spec before = old self
 
   claim never allocates
@@ -563,7 +565,7 @@ fn Scheduler.longest_wait(self, array: Array) -> Int? {
 
 // Gives a task that has used up its slice another: in this round if it's interactive and the round
 // isn't starving, and otherwise in the next.
-fn Scheduler.end_slice(edit self, id: TaskId) {
+inline fn Scheduler.end_slice(edit self, id: TaskId) {
   @give_new_slice(id, may_stay_active: @settings.is_interactive(@tasks[id].balance))
   @swap_if_spent()
 }
@@ -637,20 +639,20 @@ fn Scheduler.parent_of(self, id: TaskId) -> TaskId? {
   if @has(parent) and @tasks[parent].serial < child.serial { parent } else { none }
 }
 
-fn Scheduler.give_new_slice(edit self, id: TaskId, may_stay_active: Bool) {
+inline fn Scheduler.give_new_slice(edit self, id: TaskId, may_stay_active: Bool) {
   @tasks[id].slice = @settings.full_slice(@tasks[id].nice)
   @enqueue(id, if may_stay_active and not @is_starving() { :active } else { :expired })
 }
 
 // Puts a task behind its equals, and begins its wait.
-fn Scheduler.enqueue(edit self, id: TaskId, array: Array) {
+inline fn Scheduler.enqueue(edit self, id: TaskId, array: Array) {
   @tasks[id].ready_since = @now
   @runnable_count += 1
   @arrays.push(id, @settings.priority(@tasks[id].nice, @tasks[id].balance), array)
   @waits.begin(id, array)
 }
 
-fn Scheduler.dequeue(edit self, id: TaskId) {
+inline fn Scheduler.dequeue(edit self, id: TaskId) {
   @runnable_count -= 1
   @arrays.remove(id)
   @waits.end(id)

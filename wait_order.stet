@@ -29,7 +29,9 @@ internal fn WaitOrder.begin(edit self, task: TaskId, array: Array) {
 }
 
 // Ends a task's wait and begins another, in the same array.
-internal fn WaitOrder.restart(edit self, task: TaskId) { @queues.move_to_back(task, only_priority) }
+internal inline fn WaitOrder.restart(edit self, task: TaskId) {
+  @queues.move_to_back(task, only_priority)
+}
 
 internal fn WaitOrder.end(edit self, task: TaskId) { @queues.remove(task) }
 
