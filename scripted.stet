@@ -100,24 +100,32 @@ type Process {
   // What remains of the `run` step that it's in.
   work_left: Ticks = 0,
   has_taken_time: Bool = false,
-  // When it last ran for a tick or became able to run.
+  // When its wait began. This means nothing while it can't run.
   ready_since: Ticks = 0,
-  // A wakeup's delay adds up in unfinished_delay until the task has its turn.
+  // From a wakeup until the task has its turn, unfinished_delay has the delay up to ready_since.
   report: TaskReport,
-}
-
-// Records the wait so far, as the task is chosen or can no longer run.
-fn Process.record_wait(edit self, now: Ticks) {
-  waited = now - @ready_since
-  @report.longest_wait = max(@report.longest_wait, waited)
-  if @report.unfinished_delay is some(delay) { @report.unfinished_delay = delay + waited }
 }
 
 // Being chosen ends a wakeup's delay. The wait goes on, since the task may lose the processor again
 // before it has a tick.
 fn Process.begin_turn(edit self, now: Ticks) {
-  @record_wait(now)
-  if @report.unfinished_delay.take() is some(delay) { @report.wakeup_delays.push(delay) }
+  waited = @measure_wait(now)
+  if @report.unfinished_delay.take() is some(delay) { @report.wakeup_delays.push(delay + waited) }
+}
+
+// Ends a wait that didn't lead to a tick, and adds it to any delay that's going on. The next wait
+// begins no sooner than now, so no tick can be added twice.
+fn Process.end_wait(edit self, now: Ticks) {
+  waited = @measure_wait(now)
+  if @report.unfinished_delay is some(delay) { @report.unfinished_delay = delay + waited }
+  @ready_since = now
+}
+
+// Returns the wait so far, and keeps it if it's the longest. It's safe to call this again.
+fn Process.measure_wait(edit self, now: Ticks) -> Ticks {
+  waited = now - @ready_since
+  @report.longest_wait = max(@report.longest_wait, waited)
+  waited
 }
 
 // The time for a task to start or to wake.
@@ -239,9 +247,9 @@ fn Machine.kill(edit self, id: TaskId) {
   @unfinished -= 1
 }
 
-// Records a task's wait so far, unless it's asleep or stopped and so has none.
+// Ends a task's wait, unless it's asleep or stopped and so has none.
 fn Machine.cut_wait_short(edit self, id: TaskId) {
-  if @scheduler.array_of(id) is not none { @processes[id].record_wait(@scheduler.now) }
+  if @scheduler.array_of(id) is not none { @processes[id].end_wait(@scheduler.now) }
 }
 
 // Jumps to the next time that anything can change: an alarm, or the end of a step or a slice.
@@ -284,13 +292,10 @@ fn Machine.into_report(take self) -> Report {
     task.ran == processes[id].report.ran and task.exited_at == processes[id].report.exited_at
   }
 
-  var tasks = List<TaskReport>()
-  for id, process in take @processes {
-    var last = take process
-    if @scheduler.array_of(u32(id)) is not none { last.record_wait(@scheduler.now) }
-    tasks.push(take last.report)
-  }
+  for id in 0..@processes.size { @cut_wait_short(u32(id)) }
 
+  var tasks = List<TaskReport>()
+  for process in take @processes { tasks.push(take process.report) }
   Report { timeline: @timeline, tasks }
 }
 
