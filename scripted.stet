@@ -72,7 +72,7 @@ pub fn run(scripts: [Script], until: Ticks, settings: Settings = Settings {}) ->
   var machine = Machine { scheduler: Scheduler.new(0, settings), until }
   for script in scripts {
     id = machine.add_process(script.name, script.steps)
-    machine.alarms.push(Alarm { at: script.start, task: id }, rings_before)
+    machine.alarms.push(Alarm { at: script.start, task: id, purpose: :start }, rings_before)
   }
 
   while machine.unfinished > 0 {
@@ -106,6 +106,16 @@ type Process {
   report: TaskReport,
 }
 
+fn Process.begin_work(edit self, length: Ticks) {
+  @work_left = length
+  if length > 0 { @has_taken_time = true }
+}
+
+fn Process.repeat(edit self) fails EndlessLoop {
+  if not @has_taken_time { fail EndlessLoop { name: @report.name } }
+  @next_step = 0
+}
+
 // Being chosen ends a wakeup's delay. The wait goes on, since the task may lose the processor again
 // before it has a tick.
 fn Process.begin_turn(edit self, now: Ticks) {
@@ -128,8 +138,9 @@ fn Process.measure_wait(edit self, now: Ticks) -> Ticks {
   waited
 }
 
-// The time for a task to start or to wake.
-type Alarm { at: Ticks, task: TaskId }
+type Purpose = start | wake
+
+type Alarm { at: Ticks, task: TaskId, purpose: Purpose }
 
 fn rings_before(a: Alarm, b: Alarm) -> Bool { (a.at, a.task) < (b.at, b.task) }
 
@@ -156,7 +167,7 @@ fn Machine.add_process(edit self, name: Str, steps: [Step]) -> TaskId {
   claim result == old @processes.size and @processes.size == result + 1 and @is_unfinished(result)
 
   id = u32(@processes.size)
-  @processes.push(Process { steps, ready_since: @scheduler.now, report: TaskReport { name } })
+  @processes.push(Process { steps, report: TaskReport { name } })
   @scheduler.grow_to(@processes.size)
   @unfinished += 1
   id
@@ -169,66 +180,34 @@ fn Machine.ring_alarms(edit self, scripts: [Script]) {
     invariant @until == old @until and @scheduler.now == old @scheduler.now
     invariant if (old self).is_valid() { @is_valid() }
 
-    edit process = @processes[alarm.task]
-    if process.report.exited_at is not none { continue }  // It was killed in its sleep.
-    process.ready_since = alarm.at
-    if @scheduler.wake(alarm.task) {
-      process.report.unfinished_delay = 0
-    } else {
-      // The task wasn't asleep, so this alarm is for its start.
-      @scheduler.spawn(alarm.task, scripts[alarm.task].nice) catch e { panic("can't start: {e}") }
-      @started.get_or_insert(process.report.name, []).push(alarm.task)
+    match alarm.purpose {
+      :start => @spawn(alarm.task, scripts[alarm.task].nice)
+      :wake => @wake(alarm.task)
     }
   }
 }
 
+// Takes the current task's next step, or ends the task if it has none.
 fn Machine.take_step(edit self, id: TaskId) fails EndlessLoop {
   proved require @scheduler.current() == id
 
-  now = @scheduler.now
   edit process = @processes[id]
   steps = process.steps
   step = steps.get(process.next_step) else {
-    process.report.exited_at = now
-    @unfinished -= 1
-    @scheduler.exit() catch e { panic("can't exit: {e}") }
+    @end_task(id, was_killed: false)
     return
   }
 
   process.next_step += 1
   match step {
-    :run(length) => {
-      process.work_left = length
-      if length > 0 { process.has_taken_time = true }
-    }
-    :sleep(length, reason) => {
-      if length > 0 { process.has_taken_time = true }
-      @scheduler.sleep(reason) catch e { panic("can't sleep: {e}") }
-      if length <= @until - now {
-        @alarms.push(Alarm { at: now + length, task: id }, rings_before)
-      }
-    }
-    :fork(name, child_steps) => {
-      child = @add_process(name, child_steps)
-      @scheduler.fork(child) catch e { panic("can't fork: {e}") }
-      @started.get_or_insert(name, []).push(child)
-    }
-    :repeat => {
-      if not process.has_taken_time { fail EndlessLoop { name: process.report.name } }
-      process.next_step = 0
-    }
-    :kill(name) => if @find_task(name) is some(target) { @kill(target) }
-    :stop(name) => if @find_task(name) is some(target) {
-      @cut_wait_short(target)
-      _ = @scheduler.stop(target) catch e { panic("can't stop: {e}") }
-    }
-    :resume(name) => if @find_task(name) is some(target) {
-      was_stopped = @scheduler.resume(target) catch e { panic("can't resume: {e}") }
-      if was_stopped { @processes[target].ready_since = now }
-    }
-    :renice(name, nice) => if @find_task(name) is some(target) {
-      @scheduler.renice(target, nice) catch e { panic("can't renice: {e}") }
-    }
+    :run(length) => process.begin_work(length)
+    :sleep(length, reason) => @sleep(id, length, reason)
+    :fork(name, child_steps) => @fork(name, child_steps)
+    :repeat => process.repeat()
+    :kill(name) => if @find_task(name) is some(target) { @end_task(target, was_killed: true) }
+    :stop(name) => if @find_task(name) is some(target) { @stop(target) }
+    :resume(name) => if @find_task(name) is some(target) { @resume(target) }
+    :renice(name, nice) => if @find_task(name) is some(target) { @renice(target, nice) }
   }
 }
 
@@ -237,19 +216,6 @@ fn Machine.find_task(edit self, name: Str) -> TaskId? {
   edit ids = try @started.get(name)
   while ids.last() is some(id) and not @scheduler.has(id) { _ = ids.pop() }
   ids.last()
-}
-
-fn Machine.kill(edit self, id: TaskId) {
-  @cut_wait_short(id)
-  @scheduler.kill(id) catch e { panic("can't kill: {e}") }
-  @processes[id].report.exited_at = @scheduler.now
-  @processes[id].report.was_killed = true
-  @unfinished -= 1
-}
-
-// Ends a task's wait, unless it's asleep or stopped and so has none.
-fn Machine.cut_wait_short(edit self, id: TaskId) {
-  if @scheduler.array_of(id) is not none { @processes[id].end_wait(@scheduler.now) }
 }
 
 // Jumps to the next time that anything can change: an alarm, or the end of a step or a slice.
@@ -299,7 +265,76 @@ fn Machine.into_report(take self) -> Report {
   Report { timeline: @timeline, tasks }
 }
 
-// The claims above are written in these terms, which are never compiled.
+// ---- What happens to a task ----
+//
+// Each of these tells the scheduler, and keeps the task's books. None of the calls can be refused.
+
+fn Machine.spawn(edit self, id: TaskId, nice: Nice) {
+  proved require @is_unfinished(id)
+
+  @scheduler.spawn(id, nice) catch e { panic("can't start: {e}") }
+  @record_start(id)
+}
+
+fn Machine.fork(edit self, name: Str, steps: [Step]) {
+  from steps
+
+  child = @add_process(name, steps)
+  @scheduler.fork(child) catch e { panic("can't fork: {e}") }
+  @record_start(child)
+}
+
+// Begins a spawned or forked task's first wait, and makes it the one that its name means.
+fn Machine.record_start(edit self, id: TaskId) {
+  edit process = @processes[id]
+  process.ready_since = @scheduler.now
+  @started.get_or_insert(process.report.name, []).push(id)
+}
+
+// To the scheduler, an exit is the same as a kill of the current task.
+fn Machine.end_task(edit self, id: TaskId, was_killed: Bool) {
+  @cut_wait_short(id)
+  @scheduler.kill(id) catch e { panic("can't end: {e}") }
+  @processes[id].report.exited_at = @scheduler.now
+  @processes[id].report.was_killed = was_killed
+  @unfinished -= 1
+}
+
+fn Machine.sleep(edit self, id: TaskId, length: Ticks, reason: Reason) {
+  if length > 0 { @processes[id].has_taken_time = true }
+  @scheduler.sleep(reason) catch e { panic("can't sleep: {e}") }
+  if length <= @until - @scheduler.now {
+    @alarms.push(Alarm { at: @scheduler.now + length, task: id, purpose: :wake }, rings_before)
+  }
+}
+
+// Begins a wait and a wakeup's delay, unless the task was killed in its sleep.
+fn Machine.wake(edit self, id: TaskId) {
+  if not @scheduler.wake(id) { return }
+  @processes[id].ready_since = @scheduler.now
+  @processes[id].report.unfinished_delay = 0
+}
+
+fn Machine.stop(edit self, id: TaskId) {
+  @cut_wait_short(id)
+  _ = @scheduler.stop(id) catch e { panic("can't stop: {e}") }
+}
+
+fn Machine.resume(edit self, id: TaskId) {
+  was_stopped = @scheduler.resume(id) catch e { panic("can't resume: {e}") }
+  if was_stopped { @processes[id].ready_since = @scheduler.now }
+}
+
+fn Machine.renice(edit self, id: TaskId, nice: Nice) {
+  @scheduler.renice(id, nice) catch e { panic("can't renice: {e}") }
+}
+
+// Ends a task's wait, unless it's asleep or stopped and so has none.
+fn Machine.cut_wait_short(edit self, id: TaskId) {
+  if @scheduler.array_of(id) is not none { @processes[id].end_wait(@scheduler.now) }
+}
+
+// ---- The terms of the claims above, which are never compiled ----
 
 // Whether the spans start at 0, and have no gap or overlap. None is empty, or could be joined to
 // the next.
