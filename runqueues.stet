@@ -8,7 +8,13 @@
 pub module
 
 // The claims below are written in terms that these define, by subject. They're never compiled.
-part claims/state, claims/slices, claims/turns, claims/rounds, claims/starving, claims/waiting
+part claims/state
+part claims/slices
+part claims/turns
+part claims/rounds
+part claims/starving
+part claims/steps
+part claims/waiting
 
 import ./policy { Balance }
 import ./priority_arrays { PriorityArrays }
@@ -502,7 +508,19 @@ pub inline fn Scheduler.advance(edit self, most: Ticks) -> Ticks {
   @set_round_limit()
   ran = @charge(id, most)
   @check_waits()
+  spec checked = self
   if @tasks[id].slice == 0 { @end_slice(id) }
+
+  // A project that adds the package can't find the proof without these. They say that `end_slice`
+  // had what its claims ask for, why the round starved, and whose ticks were spent.
+  spec starves = before.is_starving() or before.is_anyone_overdue_at(@now)
+  prove if before.is_valid() and checked.task(id).slice == 0 {
+    checked.has_just_spent_its_slice(id)
+  }
+
+  prove if before.is_valid() { checked.is_starving() == starves }
+  prove if before.is_valid() { @has_charged_the_time(before) }
+  prove if before.is_valid() and @is_starving() { @has_shared_ticks(id, id, before) }
   ran
 }
 
@@ -516,19 +534,33 @@ fn Scheduler.pass_idle_time(edit self, ticks: Ticks) {
 
 // Only a round's first tick sets its limit.
 fn Scheduler.set_round_limit(edit self) {
+  spec before = old self
+
+  claim @round == Round { ..before.round, limit: before.round_limit() }
+  claim if before.is_valid() and before.current() is not none { @is_valid() }
+
   if @round.limit is none { @round.limit = @settings.limit_for(@runnable_count) }
 }
 
-// Runs the current task for up to `most` ticks, and returns how many it had. That ends its wait. If
-// its slice is used up, it leaves the active array until `end_slice` queues it again.
+// Runs the current task for up to `most` ticks, and returns how many it had. Its wait begins anew.
 inline fn Scheduler.charge(edit self, id: TaskId, most: Ticks) -> Ticks {
+  spec before = old self
+
+  claim result == min(most, before.task(id).slice) and @now == before.now + result
+  claim @has_charged(id, result, before)
+  claim if before.is_valid() and before.current() == id and before.round.limit is not none {
+    @has_consistent_records() and every other: TaskId {
+      @is_overdue_at(other, @now) == (other != id and before.is_overdue_at(other, @now))
+    }
+  }
+
   edit task = @tasks[id]
   ran = min(most, task.slice)
   task.slice -= ran
   task.balance = @settings.balance_after_running(task.balance, ran)
   @now += ran
   task.ready_since = @now
-  if task.slice == 0 { @dequeue(id) } else { @waits.restart(id) }
+  @waits.restart(id)
   ran
 }
 
@@ -544,6 +576,10 @@ fn Scheduler.check_waits(edit self) {
 
   claim if before.has_waits_in_order() and before.round.limit is not none {
     @is_starving() == (before.is_starving() or any id: TaskId { before.is_overdue_at(id, @now) })
+  }
+
+  claim if before.has_consistent_records() and before.round.limit is not none {
+    @has_consistent_records() and @has_noticed_expired_waits() and @has_noticed_every_wait()
   }
 
   limit = @round.limit else return
@@ -566,6 +602,12 @@ fn Scheduler.longest_wait(self, array: Array) -> Int? {
 // Gives a task that has used up its slice another: in this round if it's interactive and the round
 // isn't starving, and otherwise in the next.
 inline fn Scheduler.end_slice(edit self, id: TaskId) {
+  spec before = old self
+
+  claim if before.has_just_spent_its_slice(id) { @is_valid() }
+  claim if before.has_just_spent_its_slice(id) { @has_renewed(id, before) }
+
+  @dequeue(id)
   @give_new_slice(id, may_stay_active: @settings.is_interactive(@tasks[id].balance))
   @swap_if_spent()
 }
@@ -629,7 +671,15 @@ fn Scheduler.end_task(edit self, id: TaskId) {
       and @has_shared_ticks(id, before.parent_of(id) else id, before)
   }
 
+  prove if was_valid {
+    every other: TaskId { @has_a_slice_in_range(other) }
+  }
+
+  prove if was_valid { @has_queued_the_runnable() }
   @swap_if_spent()
+  prove if was_valid { @has_waits_in_order() }
+  prove if was_valid { @has_consistent_records() }
+  prove if was_valid { @is_valid() }
 }
 
 // The task that forked this one, unless it has ended.

@@ -180,6 +180,8 @@ fn Machine.ring_alarms(edit self, scripts: [Script]) {
     invariant @until == old @until and @scheduler.now == old @scheduler.now
     invariant if (old self).is_valid() { @is_valid() }
 
+    // A task that was killed in its sleep leaves its alarm behind.
+    if @processes[alarm.task].report.exited_at is not none { continue }
     match alarm.purpose {
       :start => @spawn(alarm.task, scripts[alarm.task].nice)
       :wake => @wake(alarm.task)
@@ -308,9 +310,9 @@ fn Machine.sleep(edit self, id: TaskId, length: Ticks, reason: Reason) {
   }
 }
 
-// Begins a wait and a wakeup's delay, unless the task was killed in its sleep.
+// Begins a wait, and a wakeup's delay.
 fn Machine.wake(edit self, id: TaskId) {
-  if not @scheduler.wake(id) { return }
+  _ = @scheduler.wake(id)
   @processes[id].ready_since = @scheduler.now
   @processes[id].report.unfinished_delay = 0
 }

@@ -17,6 +17,9 @@ spec fn Scheduler.has_starved_on_time(self, before: Scheduler) -> Bool {
 
 // Whether a task will be overdue, if the current one keeps the processor until the given time.
 spec fn Scheduler.is_anyone_overdue_at(self, time: Int) -> Bool {
+  // This is why the rule keeps promise 2.
+  claim if @is_valid() and result { @starves_someone_by(time) }
+
   any id: TaskId { @current() != id and @is_overdue_at(id, time) }
 }
 
@@ -34,12 +37,10 @@ spec fn Scheduler.is_overdue_at(self, id: TaskId, time: Int) -> Bool {
 
 // ---- Promise 1: an expired task that has waited past the limit is heeded ----
 
-// An expired task's wait lies within this round, which is starving once that's past the limit.
+// Once an expired task has waited past the limit, the round is starving.
 spec fn Scheduler.has_noticed_expired_waits(self) -> Bool {
   every id: TaskId {
-    if @expired_at(id) is some(since) {
-      @round.began_at <= since and (@is_starving() or @now - since <= @round_limit())
-    }
+    if @expired_at(id) is some(since) { @is_starving() or @now - since <= @round_limit() }
   }
 }
 

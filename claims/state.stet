@@ -4,15 +4,28 @@ part of runqueues
 
 // `new` gives this, and every call keeps it.
 pub spec fn Scheduler.is_valid(self) -> Bool {
+  @has_consistent_records()
+    and (every id: TaskId { @has_a_slice_in_range(id) })
+    and @has_noticed_expired_waits()
+    and @has_noticed_every_wait()
+}
+
+// The part of `is_valid` that also holds between the steps of a tick.
+spec fn Scheduler.has_consistent_records(self) -> Bool {
   @has_queued_the_runnable()
-    and @has_slices_in_range()
     and @has_no_balance_too_low()
     and @has_priorities_as_earned()
     and @has_nothing_from_the_future()
     and @has_a_consistent_round()
     and @has_waits_in_order()
-    and @has_noticed_expired_waits()
-    and @has_noticed_every_wait()
+}
+
+// A task has from one tick to a full slice. An expired one is awake, and has a full one.
+spec fn Scheduler.has_a_slice_in_range(self, id: TaskId) -> Bool {
+  (if @has(id) { 0 < @task(id).slice <= @full_slice(id) })
+    and if @is_expired(id) {
+      @task(id).state is :awake and @task(id).slice == @full_slice(id)
+    }
 }
 
 // The arrays hold exactly the tasks that can run, and `runnable_count` counts them.
@@ -20,18 +33,6 @@ spec fn Scheduler.has_queued_the_runnable(self) -> Bool {
   @tasks.size == @arrays.capacity()
     and (every id: TaskId { @is_runnable(id) == (@array_of(id) is not none) })
     and @runnable_count == @tasks.count(task => task.is_runnable())
-}
-
-// Every task has from one tick to a full slice. An expired one is awake, and has a full one.
-spec fn Scheduler.has_slices_in_range(self) -> Bool {
-  (every id: TaskId {
-    if @has(id) { 0 < @task(id).slice <= @full_slice(id) }
-  })
-    and every id: TaskId {
-      if @is_expired(id) {
-        @task(id).state is :awake and @task(id).slice == @full_slice(id)
-      }
-    }
 }
 
 // No task owes more than the lowest bonus stands for.
@@ -54,10 +55,14 @@ spec fn Scheduler.has_nothing_from_the_future(self) -> Bool {
     and every id: TaskId { @task(id).serial <= @last_serial }
 }
 
-// A round has a limit from its first tick on, and never outlasts its active tasks.
+// A round has a limit from its first tick on, and never outlasts its active tasks. No task has been
+// in the expired array since before it began.
 spec fn Scheduler.has_a_consistent_round(self) -> Bool {
   @round.began_at <= @now
     and (if @round.limit is none { @round.began_at == @now and not @is_starving() })
+    and (every id: TaskId {
+      if @expired_at(id) is some(since) { @round.began_at <= since }
+    })
     and if @arrays.is_empty(:active) { @is_at_start_of_round() }
 }
 
