@@ -3,9 +3,20 @@
 import random
 import runqueues { Nice, Reason, Scheduler, Settings, TaskId, Ticks }
 import ./plain { PlainScheduler }
+import ./settings { random_settings }
 
 const capacity = 6
 const calls_in_a_run = 400
+
+// A call advances by up to 7 ticks, so it often ends a slice, and a few of them can starve a round.
+const largest_settings = Settings {
+  base_slice: 6,
+  ticks_per_bonus: 8,
+  starvation_limit: 19,
+  tasks_per_limit: capacity,
+}
+
+// ---- Making a run ----
 
 type Call =
   | spawn(TaskId, Nice)
@@ -18,15 +29,6 @@ type Call =
   | resume(TaskId)
   | renice(TaskId, Nice)
   | advance(Ticks)
-
-fn random_settings(edit rng: random.Rng) -> Settings {
-  Settings {
-    base_slice: 1 + rng.below(6),
-    ticks_per_bonus: 1 + rng.below(8),
-    starvation_limit: rng.below(20),
-    tasks_per_limit: 1 + rng.below(capacity),
-  }
-}
 
 // Returns a call that the scheduler won't refuse.
 fn random_call(edit rng: random.Rng, scheduler: Scheduler) -> Call {
@@ -78,66 +80,81 @@ fn make_plainly(call: Call, edit model: PlainScheduler) {
   }
 }
 
-test "the scheduler agrees with a plain one" (seed: u32) {
-  var rng = random.new(seed)
-  settings = random_settings(edit rng)
+// One call of a run, with the scheduler on each side of it, and the plain one after the same calls.
+data Change { call: Call, before: Scheduler, after: Scheduler, model: PlainScheduler }
+
+fn random_run(seed: u32, largest: Settings = largest_settings) -> List<Change> {
+  var rng = random.new(seed), changes = List<Change>()
+  settings = random_settings(edit rng, largest)
   var scheduler = Scheduler.new(capacity, settings), model = PlainScheduler { settings }
   for _ in 0..calls_in_a_run {
+    before = copy scheduler
     call = random_call(edit rng, scheduler)
     make(call, edit scheduler)
     make_plainly(call, edit model)
-    expect scheduler.now == model.now and scheduler.is_starving() == model.is_starving
-    expect scheduler.current().map(id => Int(id)) == model.current()
-    for id in 0..capacity {
-      expect scheduler.has(u32(id)) == (model.task(id) is not none)
-    }
+    changes.push(Change { call, before, after: scheduler, model })
+  }
 
-    for task in model.tasks {
-      id = u32(task.id)
-      expect scheduler.bonus(id) == model.bonus(task) and scheduler.nice(id) == task.nice
-      expect scheduler.slice_left(id) == if task.is_expired { 0 } else { task.slice }
-      expect (scheduler.array_of(id) == :active) == task.is_active()
-      expect (scheduler.array_of(id) == :expired) == (task.can_run() and task.is_expired)
-      expect scheduler.is_stopped(id) == task.is_stopped
-    }
+  changes
+}
+
+// ---- Reading a run ----
+
+fn all_ids() -> List<TaskId> { List.filled_by(capacity, id => u32(id)) }
+
+fn ticks_left_in_round(scheduler: Scheduler) -> Int {
+  all_ids().sum(id => scheduler.slice_left(id))
+}
+
+// Brings each task's wait up to date after a call.
+fn add_waits(edit waited: [Int; capacity], before: Scheduler, after: Scheduler) {
+  passed = after.now - before.now
+  for id in all_ids() {
+    has_run = before.current() == id and passed > 0
+    waited[id] = if has_run or before.array_of(id) is none { 0 } else { waited[id] + passed }
   }
 }
 
-fn ticks_left_in_round(scheduler: Scheduler) -> Int {
-  List.filled_by(capacity, id => scheduler.slice_left(u32(id))).sum()
+// ---- The rules ----
+
+test "the scheduler agrees with a plain one" (seed: u32) {
+  for Change { after, model, .. } in random_run(seed) {
+    expect after.now == model.now and after.is_starving() == model.is_starving
+    expect after.current().map(id => Int(id)) == model.current()
+    for id in all_ids() { expect after.has(id) == (model.task(id) is not none) }
+    for task in model.tasks {
+      id = u32(task.id)
+      expect after.bonus(id) == model.bonus(task) and after.nice(id) == task.nice
+      expect after.slice_left(id) == if task.is_expired { 0 } else { task.slice }
+      expect (after.array_of(id) == :active) == task.is_active()
+      expect (after.array_of(id) == :expired) == (task.can_run() and task.is_expired)
+      expect after.is_stopped(id) == task.is_stopped
+    }
+  }
 }
 
 test "no call adds ticks to a starving round, and each tick that passes is one of them" (
   seed: u32,
 ) {
-  var rng = random.new(seed)
-  var scheduler = Scheduler.new(capacity, random_settings(edit rng))
-  for _ in 0..calls_in_a_run {
-    before = copy scheduler
-    make(random_call(edit rng, scheduler), edit scheduler)
-    if before.is_starving() and scheduler.is_starving() {
-      passed = scheduler.now - before.now
-      expect ticks_left_in_round(scheduler) <= ticks_left_in_round(before) - passed
+  for Change { before, after, .. } in random_run(seed) {
+    if before.is_starving() and after.is_starving() {
+      passed = after.now - before.now
+      expect ticks_left_in_round(after) <= ticks_left_in_round(before) - passed
     }
   }
 }
 
 test "job control adds no tick to a round, changes no bonus and runs no stopped task" (seed: u32) {
-  var rng = random.new(seed)
-  var scheduler = Scheduler.new(capacity, random_settings(edit rng))
-  for _ in 0..calls_in_a_run {
-    before = copy scheduler
-    call = random_call(edit rng, scheduler)
-    make(call, edit scheduler)
-    if scheduler.current() is some(id) { expect not scheduler.is_stopped(id) }
+  for Change { call, before, after, .. } in random_run(seed) {
+    if after.current() is some(id) { expect not after.is_stopped(id) }
     if call is not (:kill(_) | :stop(_) | :resume(_) | :renice(_, _)) { continue }
-    ids = List.filled_by(capacity, id => u32(id)).filter(id => scheduler.has(id))
-    for id in ids { expect scheduler.bonus(id) == before.bonus(id) }
+    ids = all_ids().filter(id => after.has(id))
+    for id in ids { expect after.bonus(id) == before.bonus(id) }
 
     // A new round begins only if none of the tasks that were active is left to run.
-    if ids.any(id => before.array_of(id) == :active and not scheduler.is_stopped(id)) {
-      expect ticks_left_in_round(scheduler) <= ticks_left_in_round(before)
-      expect scheduler.is_starving() == before.is_starving()
+    if ids.any(id => before.array_of(id) == :active and not after.is_stopped(id)) {
+      expect ticks_left_in_round(after) <= ticks_left_in_round(before)
+      expect after.is_starving() == before.is_starving()
     }
   }
 }
@@ -145,84 +162,53 @@ test "job control adds no tick to a round, changes no bonus and runs no stopped 
 test "a wakeup only lengthens its own task's slice, by no more than it slept for an event" (
   seed: u32,
 ) {
-  var rng = random.new(seed)
-  settings = random_settings(edit rng)
-  var scheduler = Scheduler.new(capacity, settings), event_sleeps = Map<TaskId, Ticks>()
-  for _ in 0..calls_in_a_run {
-    before = copy scheduler
-    call = random_call(edit rng, scheduler)
-    make(call, edit scheduler)
+  var event_sleeps = Map<TaskId, Ticks>()
+  for Change { call, before, after, .. } in random_run(seed) {
     if call is :sleep(:event) and before.current() is some(id) { event_sleeps[id] = before.now }
     if call is :kill(id) { _ = event_sleeps.swap_remove(id) }
     :wake(woken) = call else continue
-    slept = scheduler.now - (event_sleeps.swap_remove(woken) else scheduler.now)
-    for id in List.filled_by(capacity, id => u32(id)) {
-      gained = scheduler.slice_left(id) - before.slice_left(id)
+    slept = after.now - (event_sleeps.swap_remove(woken) else after.now)
+    for id in all_ids() {
+      gained = after.slice_left(id) - before.slice_left(id)
       expect 0 <= gained <= if id == woken { slept } else { 0 }
     }
   }
 }
 
 test "a task that could run does so by the end of the next round" (seed: u32) {
-  var rng = random.new(seed)
-  settings = random_settings(edit rng)
-  largest_limit = settings.starvation_limit * capacity / settings.tasks_per_limit
-  longest_wait = 3 * largest_limit + capacity * 4 * settings.base_slice
-  var scheduler = Scheduler.new(capacity, settings), waiting_since = [0; capacity]
-  for _ in 0..calls_in_a_run {
-    before = copy scheduler
-    make(random_call(edit rng, scheduler), edit scheduler)
-    for id in 0..capacity {
-      array = before.array_of(u32(id))
+  var waiting_since = [0; capacity]
+  for Change { before, after, model, .. } in random_run(seed) {
+    settings = model.settings
+    largest_limit = settings.starvation_limit * capacity / settings.tasks_per_limit
+    longest_wait = 3 * largest_limit + capacity * 4 * settings.base_slice
+    for id in all_ids() {
+      array = before.array_of(id)
       if array is not none { expect before.current() is not none }
-      if array is none or before.current() == u32(id) { waiting_since[id] = scheduler.now }
-      expect scheduler.now - waiting_since[id] <= longest_wait
+      if array is none or before.current() == id { waiting_since[id] = after.now }
+      expect after.now - waiting_since[id] <= longest_wait
     }
   }
 }
 
-// Brings each task's wait up to date after a call.
-fn add_waits(edit waited: [Int; capacity], before: Scheduler, after: Scheduler) {
-  passed = after.now - before.now
-  for id in 0..capacity {
-    has_run = before.current() == u32(id) and passed > 0
-    waited[id] = if has_run or before.array_of(u32(id)) is none { 0 } else { waited[id] + passed }
-  }
-}
-
 test "a round begins to starve only when a task has waited past the limit" (seed: u32) {
-  var rng = random.new(seed)
-  settings = random_settings(edit rng)
-  var scheduler = Scheduler.new(capacity, settings), model = PlainScheduler { settings }
   var waited = [0; capacity]
-  for _ in 0..calls_in_a_run {
-    before = copy scheduler
-    call = random_call(edit rng, scheduler)
-    make(call, edit scheduler)
-    make_plainly(call, edit model)
-    add_waits(edit waited, before, scheduler)
-    if scheduler.is_starving() and not before.is_starving() {
+  for Change { before, after, model, .. } in random_run(seed) {
+    add_waits(edit waited, before, after)
+    if after.is_starving() and not before.is_starving() {
       expect model.round_limit is some(limit) and waited.any(ticks => ticks > limit)
     }
   }
 }
 
 test "a round is starving once a task has waited more than two limits in it" (seed: u32) {
-  var rng = random.new(seed)
-
   // Longer slices put off a round's first expiry, so that waits in the active array matter.
-  settings = Settings { ..random_settings(edit rng), base_slice: 1 + rng.below(30) }
-  var scheduler = Scheduler.new(capacity, settings), model = PlainScheduler { settings }
+  largest = Settings { ..largest_settings, base_slice: 30 }
   var waited = [0; capacity]
-  for _ in 0..calls_in_a_run {
-    before = copy scheduler
-    call = random_call(edit rng, scheduler)
-    make(call, edit scheduler)
-    make_plainly(call, edit model)
-    add_waits(edit waited, before, scheduler)
-    expect scheduler.is_starving() == model.is_starving
+  for Change { before, after, model, .. } in random_run(seed, largest) {
+    add_waits(edit waited, before, after)
+    expect after.is_starving() == model.is_starving
     if model.round_limit is some(limit) {
-      expect scheduler.is_starving() or waited.all(ticks => ticks <= 2 * limit)
+      expect after.is_starving() or waited.all(ticks => ticks <= 2 * limit)
     } else {
       waited = [0; capacity]  // The round hasn't had a tick yet.
     }

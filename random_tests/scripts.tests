@@ -4,6 +4,16 @@ import random
 import runqueues { Settings }
 import ../scripted { Report, Script, Span, Step, TaskReport }
 import ./plain { PlainScheduler }
+import ./settings { random_settings }
+
+// These are larger than the ones for random calls, since a script runs for up to 11 ticks at a time
+// and sleeps for up to 29, and there can be 8 tasks or more.
+const largest_settings = Settings {
+  base_slice: 8,
+  ticks_per_bonus: 8,
+  starvation_limit: 29,
+  tasks_per_limit: 8,
+}
 
 // There are few names, so that tasks share them.
 fn random_name(edit rng: random.Rng) -> Text { "{rng.below(4)}" }
@@ -25,15 +35,6 @@ fn random_steps(edit rng: random.Rng, may_fork: Bool) -> List<Step> {
 
   if rng.chance(0.4) { steps.extend([Step.run(1), :repeat]) }
   steps
-}
-
-fn random_settings(edit rng: random.Rng) -> Settings {
-  Settings {
-    base_slice: 1 + rng.below(8),
-    ticks_per_bonus: 1 + rng.below(8),
-    starvation_limit: rng.below(30),
-    tasks_per_limit: 1 + rng.below(8),
-  }
 }
 
 data PlainProcess {
@@ -167,7 +168,7 @@ test "a run agrees with one that's made a tick at a time" (seed: u32) {
   }
 
   until = rng.below(300)
-  settings = random_settings(edit rng)
+  settings = random_settings(edit rng, largest_settings)
   report = scripted.run(scripts, until, settings)
   expect report == run_plainly(scripts, until, settings)
 
@@ -190,7 +191,7 @@ test "a task that can always run reports its longest gap in the timeline" (seed:
   }
 
   until = 20 + rng.below(300)
-  report = scripted.run(scripts, until, random_settings(edit rng))
+  report = scripted.run(scripts, until, random_settings(edit rng, largest_settings))
   for id, task in report.tasks {
     var gaps = List<Int>(), since = scripts[id].start
     for span in report.timeline.filter(span => span.task == u32(id)) {
