@@ -1,9 +1,62 @@
+// Worked examples of the scheduler's rules, by subject. All the helpers come first.
+
+// ---- Helpers that make a scheduler ----
+
+// Slices are short, so that an interactive task stays one through many of them.
+const brisk = Settings { base_slice: 10, starvation_limit: 30 }
+
+// The first task runs for longer than any of these tests' limits, while the others wait.
+const sluggish = Settings { base_slice: 10_000 }
+
 // A scheduler with one task for each nice value, numbered from 0, and room for eight.
 fn with_tasks(nices: [Nice], settings: Settings = Settings {}) -> Scheduler {
   var scheduler = Scheduler.new(8, settings)
   for id, nice in nices { scheduler.spawn(u32(id), nice) }
   scheduler
 }
+
+fn with_load(count: Size, settings: Settings) -> Scheduler {
+  var scheduler = Scheduler.new(0, settings)
+  scheduler.spawn_more(count)
+  scheduler
+}
+
+// Task 0 is asleep, and will wake with the highest bonus.
+fn with_rested_task(settings: Settings) -> Scheduler {
+  var scheduler = with_tasks([0], settings)
+  scheduler.sleep(:event)
+  _ = scheduler.advance(5000)
+  scheduler
+}
+
+// Task 0 has gone to sleep at 60, with 40 ticks left. Task 1 runs, and task 2's wait starves the
+// round at 101.
+fn with_sleeper_in_a_long_round() -> Scheduler {
+  var scheduler = with_tasks([0, 0, 0], Settings { starvation_limit: 100 })
+  _ = scheduler.advance(60)
+  scheduler.sleep(:event)
+  scheduler
+}
+
+// Task 0 has forked task 1, and sleeps with 50 ticks left.
+fn with_command() -> Scheduler {
+  var scheduler = with_tasks([0])
+  scheduler.fork(1)
+  scheduler.sleep(:event)
+  scheduler
+}
+
+// Tasks 0, 1 and 2 had slices of 500. The first two have expired, the third was killed, and a new
+// task runs.
+fn with_two_expired() -> Scheduler {
+  var scheduler = with_tasks([19, 19, 19], sluggish)
+  expect scheduler.advance(500) == 500 and scheduler.advance(500) == 500
+  scheduler.spawn(3)
+  scheduler.kill(2)
+  scheduler
+}
+
+// ---- Helpers that drive one ----
 
 // Runs some slices to their ends, and returns whose they were and how long they lasted.
 fn Scheduler.run_slices(edit self, count: Size) -> List<(Int, Int)> {
@@ -15,6 +68,28 @@ fn Scheduler.run_slices(edit self, count: Size) -> List<(Int, Int)> {
 
   slices
 }
+
+// Has the current task sleep for a while and wake, as the other tasks run.
+fn Scheduler.nap(edit self, ticks: Ticks, reason: Reason) {
+  id = @current() else panic("the processor is idle")
+  @sleep(reason)
+  for _ in 0..ticks { @tick() }
+  expect @wake(id)
+}
+
+fn Scheduler.spawn_more(edit self, count: Size) {
+  first = @tasks.size
+  @grow_to(first + count)
+  for id in first..first + count { @spawn(u32(id)) }
+}
+
+// Returns the time when the round is first starving.
+fn Scheduler.tick_until_starving(edit self) -> Ticks {
+  while not @is_starving() { @tick() }
+  @now
+}
+
+// ---- Turns, slices and rounds ----
 
 test "time passes while the processor is idle" {
   var scheduler = with_tasks([])
@@ -37,12 +112,6 @@ test "a task expires on the last tick of its slice" {
   expect scheduler.slice_left(0) == 0 and scheduler.bonus(0) == -1
 }
 
-test "a new task loses a point of bonus on its first tick, and another 100 ticks later" {
-  (ticks, bonus) = each((0, 0), (1, -1), (100, -1), (101, -2))
-  var scheduler = with_tasks([-20])
-  expect scheduler.advance(ticks) == ticks and scheduler.bonus(0) == bonus
-}
-
 test "a preempted task keeps its place and the rest of its slice" {
   var scheduler = with_tasks([0, 0])
   _ = scheduler.advance(30)
@@ -59,35 +128,19 @@ test "the last active task's exit starts a new round, and frees its id" {
   expect scheduler.has(1)
 }
 
-test "a bad id is refused, and so is an exit with nothing running" {
-  var scheduler = with_tasks([0])
-  expect scheduler.spawn(0) fails :id_in_use(0)
-  expect scheduler.spawn(8) fails :id_out_of_range(8)
-  scheduler.exit()
-  expect scheduler.exit() fails :nothing_running
-}
-
-test "a refusal says what was wrong" {
-  expect Refusal.id_out_of_range(8).text() == "task 8 is beyond the scheduler's capacity"
-  expect Refusal.id_in_use(3).text() == "task 3 already exists"
-  expect Refusal.no_such_task(3).text() == "task 3 doesn't exist"
-  expect Refusal.nothing_running.text() == "no task is running"
-}
-
-test "growing keeps the tasks, and never lowers the capacity" {
+test "killing the last active task starts a new round" {
   var scheduler = with_tasks([0, 0])
-  scheduler.grow_to(9)
-  scheduler.grow_to(1)
-  scheduler.spawn(8)
-  expect scheduler.run_slices(3) == [(0, 100), (1, 100), (8, 100)]
+  _ = scheduler.run_slices(1)
+  scheduler.kill(1)
+  expect scheduler.run_slices(1) == [(0, 100)]
 }
 
-// Has the current task sleep for a while and wake, as the other tasks run.
-fn Scheduler.nap(edit self, ticks: Ticks, reason: Reason) {
-  id = @current() else panic("the processor is idle")
-  @sleep(reason)
-  for _ in 0..ticks { @tick() }
-  expect @wake(id)
+// ---- The bonus, and who preempts ----
+
+test "a new task loses a point of bonus on its first tick, and another 100 ticks later" {
+  (ticks, bonus) = each((0, 0), (1, -1), (100, -1), (101, -2))
+  var scheduler = with_tasks([-20])
+  expect scheduler.advance(ticks) == ticks and scheduler.bonus(0) == bonus
 }
 
 test "a task that has earned a bonus preempts on waking, with its slice refilled" {
@@ -96,6 +149,49 @@ test "a task that has earned a bonus preempts on waking, with its slice refilled
   scheduler.nap(250, :event)
   expect scheduler.bonus(0) == 2 and scheduler.current() == 0 and scheduler.slice_left(0) == 100
 }
+
+test "a task that wakes at the running task's priority waits its turn" {
+  var scheduler = with_tasks([0, 0])
+  scheduler.nap(50, :event)
+  expect scheduler.current() == 1 and scheduler.array_of(0) == :active
+}
+
+test "no bonus makes a task more urgent than the most urgent priority" {
+  (rival_nice, runs) = each((-20, 1), (-19, 0))
+  var scheduler = with_tasks([-20])
+  scheduler.sleep(:event)
+  _ = scheduler.advance(500)
+  scheduler.spawn(1, rival_nice)
+  expect scheduler.wake(0) and scheduler.bonus(0) == 5 and scheduler.current() == u32(runs)
+}
+
+test "disk waits earn a smaller bonus, however long they are" {
+  var scheduler = with_tasks([0])
+  scheduler.nap(199, :disk)
+  expect scheduler.bonus(0) == 0
+  scheduler.nap(5000, :disk)
+  expect scheduler.bonus(0) == 1
+}
+
+test "the half that a disk wait earns is rounded down for each wait" {
+  var scheduler = with_tasks([0])
+  scheduler.tick()
+  expect scheduler.bonus(0) == -1
+  for _ in 0..2 { scheduler.nap(1, :disk) }
+  expect scheduler.bonus(0) == -1
+  scheduler.sleep(:disk)
+  expect scheduler.advance(2) == 2 and scheduler.wake(0)
+  expect scheduler.bonus(0) == 0 and scheduler.slice_left(0) == 99
+}
+
+test "an interactive task that computes for long enough is treated like any other" {
+  var scheduler = with_rested_task(Settings {})
+  scheduler.spawn(1)
+  expect scheduler.wake(0)
+  expect scheduler.run_slices(5).map(slice => slice.0) == [0, 0, 0, 0, 1]
+}
+
+// ---- What a sleep gives back ----
 
 test "only a sleep for an event refills a slice, however many rounds go by" {
   (ticks, refilled) = each((0, 1), (1, 2), (98, 99), (99, 100), (100, 100), (5000, 100))
@@ -137,16 +233,6 @@ test "a sleep refills a slice up to the full one for the nice value at the wakeu
   expect scheduler.wake(0) and scheduler.slice_left(0) == left
 }
 
-test "a stopped sleeper gets its ticks at its wakeup, and none for being stopped" {
-  var scheduler = with_tasks([0])
-  _ = scheduler.advance(60)
-  scheduler.sleep(:event)
-  expect scheduler.stop(0) and scheduler.advance(25) == 25 and scheduler.wake(0)
-  expect scheduler.is_stopped(0) and scheduler.slice_left(0) == 65
-  expect scheduler.advance(300) == 300 and scheduler.resume(0)
-  expect scheduler.current() == 0 and scheduler.slice_left(0) == 65
-}
-
 test "a parent's sleep takes nothing from its child" {
   var scheduler = with_tasks([0])
   scheduler.fork(1)
@@ -166,38 +252,72 @@ test "a task that gets ticks back still waits its turn, and then runs for them" 
   expect scheduler.advance(60) == 60 and scheduler.current() == 0 and scheduler.advance(100) == 50
 }
 
-test "a task that wakes at the running task's priority waits its turn" {
-  var scheduler = with_tasks([0, 0])
-  scheduler.nap(50, :event)
-  expect scheduler.current() == 1 and scheduler.array_of(0) == :active
+// ---- A round's limit ----
+
+test "a round's limit grows with the tasks that begin it, rounded down" {
+  (count, settings, time) = each(
+    (2, sluggish, 1001),
+    (6, sluggish, 1201),
+    (10, sluggish, 2001),
+    (10, Settings { ..sluggish, tasks_per_limit: 10 }, 1001),
+    (7, Settings { ..sluggish, starvation_limit: 11 }, 16),
+  )
+
+  var scheduler = with_load(count, settings)
+  expect scheduler.tick_until_starving() == time
 }
 
-test "disk waits earn a smaller bonus, however long they are" {
-  var scheduler = with_tasks([0])
-  scheduler.nap(199, :disk)
-  expect scheduler.bonus(0) == 0
-  scheduler.nap(5000, :disk)
-  expect scheduler.bonus(0) == 1
+test "tasks that arrive after a round's first tick don't raise its limit" {
+  (ticks, time) = each((0, 2001), (1, 1001))
+  var scheduler = with_load(5, sluggish)
+  _ = scheduler.advance(ticks)
+  scheduler.spawn_more(5)
+  expect scheduler.tick_until_starving() == time
 }
 
-test "only a sleeping task can be woken, and only a running one can sleep" {
-  var scheduler = with_tasks([0])
-  expect not scheduler.wake(each(0, 1, 99))
-  scheduler.sleep(:event)
-  expect scheduler.sleep(:event) fails :nothing_running
-  expect scheduler.spawn(0) fails :id_in_use(0)
-  expect scheduler.wake(0) and not scheduler.wake(0)
+test "sleepers don't count toward a round's limit, but a later sleep doesn't lower it" {
+  (ticks, time) = each((0, 1001), (1, 2001))
+  var scheduler = with_load(10, sluggish)
+  _ = scheduler.advance(ticks)
+  for _ in 0..5 { scheduler.sleep(:event) }
+  expect scheduler.tick_until_starving() == time
 }
 
-// Slices are short, so that an interactive task stays one through many of them.
-const brisk = Settings { base_slice: 10, starvation_limit: 30 }
+test "stopped tasks don't count toward a round's limit" {
+  var scheduler = with_load(10, sluggish)
+  for id in 0..4 { expect scheduler.stop(u32(id)) }
+  expect scheduler.tick_until_starving() == 1201
+}
 
-// Task 0 is asleep, and will wake with the highest bonus.
-fn with_rested_task(settings: Settings) -> Scheduler {
-  var scheduler = with_tasks([0], settings)
-  scheduler.sleep(:event)
-  _ = scheduler.advance(5000)
-  scheduler
+test "an idle tick doesn't set a round's limit" {
+  var scheduler = with_load(0, sluggish)
+  scheduler.tick()
+  scheduler.spawn_more(10)
+  expect scheduler.tick_until_starving() == 1 + 2001
+}
+
+test "a child that expires before a round's first tick counts toward its limit" {
+  settings = Settings { base_slice: 1, starvation_limit: 10, tasks_per_limit: 1 }
+  var scheduler = with_rested_task(settings)
+  expect scheduler.wake(0)
+  scheduler.fork(1)
+  while scheduler.array_of(1) == :expired { scheduler.tick() }
+  expect scheduler.now == 5000 + 21
+}
+
+test "a limit that's beyond the clock's range is never reached" {
+  var scheduler = with_load(3, Settings { starvation_limit: Int.max_value(), tasks_per_limit: 1 })
+  expect scheduler.run_slices(2) == [(0, 100), (1, 100)] and not scheduler.is_starving()
+}
+
+// ---- When a round starves ----
+
+test "by default, a round starves once an expired task has waited more than 1000 ticks" {
+  var scheduler = with_tasks([-20, -20, -20, -20, -20, -20, -20], Settings { tasks_per_limit: 7 })
+  _ = scheduler.run_slices(6)
+  expect scheduler.now == 200 + 1000 and not scheduler.is_starving()
+  scheduler.tick()
+  expect scheduler.is_starving()
 }
 
 test "an interactive task stays active until an expired one has waited past the limit" {
@@ -209,13 +329,6 @@ test "an interactive task stays active until an expired one has waited past the 
   expect scheduler.wake(0)
   expect scheduler.run_slices(turns) == List.filled(turns, (0, 10))
   expect scheduler.is_starving() and scheduler.array_of(0) == :expired
-}
-
-test "an interactive task that computes for long enough is treated like any other" {
-  var scheduler = with_rested_task(Settings {})
-  scheduler.spawn(1)
-  expect scheduler.wake(0)
-  expect scheduler.run_slices(5).map(slice => slice.0) == [0, 0, 0, 0, 1]
 }
 
 test "an interactive task can't starve one that's still in the active array" {
@@ -255,6 +368,40 @@ test "a task that joins in the middle of a round starves it within two limits" {
   expect scheduler.now == 9 + ticks and scheduler.is_starving() == is_starving
 }
 
+test "an active task waits two limits while others keep expiring and being killed" {
+  var scheduler = with_tasks([19], Settings { ..brisk, base_slice: 1 })
+  scheduler.spawn(1)
+  scheduler.tick()
+  while not scheduler.is_starving() {
+    id = u32(1 + scheduler.now % 2)
+    if scheduler.has(id) { scheduler.kill(id) }
+    scheduler.spawn(id)
+    scheduler.tick()
+  }
+
+  expect scheduler.now == 61
+}
+
+test "an active wait past one limit starves the round on the first tick with nobody expired" {
+  var scheduler = with_tasks([-10, 19], Settings { base_slice: 600 })
+  expect scheduler.run_slices(1) == [(0, 900)]
+  scheduler.spawn(2)
+  _ = scheduler.advance(200)
+  scheduler.kill(0)
+  expect not scheduler.is_starving() and scheduler.tick_until_starving() == 1101
+}
+
+test "idle time starves nobody" { expect not with_rested_task(brisk).is_starving() }
+
+test "a task that runs alone starves nobody, so a more urgent one still preempts it" {
+  var scheduler = with_tasks([0], Settings { starvation_limit: 50 })
+  _ = scheduler.advance(60)
+  scheduler.spawn(1, -20)
+  expect scheduler.current() == 1 and not scheduler.is_starving()
+}
+
+// ---- What ends a task's wait, and what doesn't ----
+
 test "being chosen and then preempted at once doesn't end a task's wait" {
   var scheduler = with_rested_task(brisk)
   scheduler.spawn(1, 19)
@@ -267,13 +414,78 @@ test "being chosen and then preempted at once doesn't end a task's wait" {
   expect scheduler.is_starving()
 }
 
-// Task 0 has gone to sleep at 60, with 40 ticks left. Task 1 runs, and task 2's wait starves the
-// round at 101.
-fn with_sleeper_in_a_long_round() -> Scheduler {
-  var scheduler = with_tasks([0, 0, 0], Settings { starvation_limit: 100 })
-  _ = scheduler.advance(60)
+test "when the first task to expire is killed, the next one's wait is timed" {
+  var scheduler = with_two_expired()
+  scheduler.kill(0)
+  expect scheduler.tick_until_starving() == 2001
+}
+
+test "killing the tasks behind a waiting one doesn't hide its wait" {
+  var scheduler = with_tasks([0, 5], sluggish)
+  for time in [700, 1400, 2100] {
+    scheduler.spawn(2, 19)
+    _ = scheduler.advance(700)
+    scheduler.kill(2)
+    expect scheduler.now == time and scheduler.is_starving() == (time > 700)
+  }
+}
+
+test "a killed task's wait isn't charged to one that came later" {
+  var scheduler = with_tasks([0, 19], sluggish)
+  _ = scheduler.advance(900)
+  scheduler.spawn(2, 5)
+  scheduler.kill(1)
+  expect scheduler.tick_until_starving() == 900 + 1001
+}
+
+test "a stop ends a task's wait, and a resume begins another" {
+  var scheduler = with_two_expired()
+  expect scheduler.stop(0)
+  if each(false, true) { expect scheduler.advance(300) == 300 and scheduler.resume(0) }
+  expect scheduler.tick_until_starving() == 2001
+}
+
+test "a reniced task's wait goes on, in either array" {
+  var expired = with_two_expired(), active = with_tasks([0, 5], sluggish)
+  expired.renice(0, 0)
+  expect expired.tick_until_starving() == 1501
+  _ = active.advance(900)
+  active.renice(1, 19)
+  expect active.tick_until_starving() == 1001
+}
+
+// ---- In a starving round ----
+
+test "a starving round stays so when the task that waited is killed" {
+  var scheduler = with_two_expired()
+  expect scheduler.tick_until_starving() == 1501
+  scheduler.kill(0)
+  scheduler.kill(1)
+  scheduler.tick()
+  expect scheduler.is_starving()
+}
+
+test "in a starving round a child is active, but a spawned task waits for the next round" {
+  var scheduler = with_tasks([0, 0], Settings { starvation_limit: 50 })
+  expect scheduler.advance(51) == 51 and scheduler.is_starving()
+  scheduler.fork(2)
+  scheduler.spawn(3, -20)
+  expect scheduler.array_of(2) == :active and scheduler.slice_left(2) == 24
+  expect scheduler.array_of(3) == :expired
+  expect scheduler.current() == 0 and scheduler.slice_left(0) == 25
+}
+
+test "a task that wakes in a starving round preempts, but expires however interactive it is" {
+  var scheduler = with_tasks([0], Settings { starvation_limit: 50 })
   scheduler.sleep(:event)
-  scheduler
+  _ = scheduler.advance(500)
+  scheduler.spawn(1)
+  scheduler.spawn(2)
+  expect scheduler.advance(51) == 51 and scheduler.is_starving() and scheduler.current() == 1
+  expect scheduler.wake(0) and scheduler.current() == 0
+  expect scheduler.advance(1000) == 100
+  expect scheduler.array_of(0) == :expired and scheduler.bonus(0) == 4
+  expect scheduler.current() == 1 and scheduler.slice_left(1) == 49
 }
 
 test "a wakeup in a starving round earns its bonus, but gives no ticks back" {
@@ -291,6 +503,12 @@ test "a sleep that outlasts a starving round gives ticks back for all of its len
   scheduler.exit()
   scheduler.exit()
   expect scheduler.wake(0) and scheduler.slice_left(0) == 90
+}
+
+test "a resumed task goes behind its equals in the active array, even in a starving round" {
+  var scheduler = with_tasks([0, 5, 5], sluggish)
+  expect scheduler.stop(1) and scheduler.tick_until_starving() == 1001 and scheduler.resume(1)
+  expect scheduler.run_slices(3).map(slice => slice.0) == [0, 2, 1]
 }
 
 test "a stream of new tasks can't starve an old one" {
@@ -323,93 +541,7 @@ test "the longest wait really is about three starvation limits" {
   expect scheduler.now - expired_at == 303
 }
 
-test "by default, a round starves once an expired task has waited more than 1000 ticks" {
-  var scheduler = with_tasks([-20, -20, -20, -20, -20, -20, -20], Settings { tasks_per_limit: 7 })
-  _ = scheduler.run_slices(6)
-  expect scheduler.now == 200 + 1000 and not scheduler.is_starving()
-  scheduler.tick()
-  expect scheduler.is_starving()
-}
-
-// The first task runs for longer than any of these tests' limits, while the others wait.
-const sluggish = Settings { base_slice: 10_000 }
-
-fn Scheduler.spawn_more(edit self, count: Size) {
-  first = @tasks.size
-  @grow_to(first + count)
-  for id in first..first + count { @spawn(u32(id)) }
-}
-
-fn with_load(count: Size, settings: Settings) -> Scheduler {
-  var scheduler = Scheduler.new(0, settings)
-  scheduler.spawn_more(count)
-  scheduler
-}
-
-// Returns the time when the round is first starving.
-fn Scheduler.tick_until_starving(edit self) -> Ticks {
-  while not @is_starving() { @tick() }
-  @now
-}
-
-test "a round's limit grows with the tasks that begin it, rounded down" {
-  (count, settings, time) = each(
-    (2, sluggish, 1001),
-    (6, sluggish, 1201),
-    (10, sluggish, 2001),
-    (10, Settings { ..sluggish, tasks_per_limit: 10 }, 1001),
-    (7, Settings { ..sluggish, starvation_limit: 11 }, 16),
-  )
-
-  var scheduler = with_load(count, settings)
-  expect scheduler.tick_until_starving() == time
-}
-
-test "tasks that arrive after a round's first tick don't raise its limit" {
-  (ticks, time) = each((0, 2001), (1, 1001))
-  var scheduler = with_load(5, sluggish)
-  _ = scheduler.advance(ticks)
-  scheduler.spawn_more(5)
-  expect scheduler.tick_until_starving() == time
-}
-
-test "sleepers don't count toward a round's limit, but a later sleep doesn't lower it" {
-  (ticks, time) = each((0, 1001), (1, 2001))
-  var scheduler = with_load(10, sluggish)
-  _ = scheduler.advance(ticks)
-  for _ in 0..5 { scheduler.sleep(:event) }
-  expect scheduler.tick_until_starving() == time
-}
-
-test "an idle tick doesn't set a round's limit" {
-  var scheduler = with_load(0, sluggish)
-  scheduler.tick()
-  scheduler.spawn_more(10)
-  expect scheduler.tick_until_starving() == 1 + 2001
-}
-
-test "a child that expires before a round's first tick counts toward its limit" {
-  settings = Settings { base_slice: 1, starvation_limit: 10, tasks_per_limit: 1 }
-  var scheduler = with_rested_task(settings)
-  expect scheduler.wake(0)
-  scheduler.fork(1)
-  while scheduler.array_of(1) == :expired { scheduler.tick() }
-  expect scheduler.now == 5000 + 21
-}
-
-test "a limit that's beyond the clock's range is never reached" {
-  var scheduler = with_load(3, Settings { starvation_limit: Int.max_value(), tasks_per_limit: 1 })
-  expect scheduler.run_slices(2) == [(0, 100), (1, 100)] and not scheduler.is_starving()
-}
-
-test "idle time starves nobody" { expect not with_rested_task(brisk).is_starving() }
-
-test "a task that runs alone starves nobody, so a more urgent one still preempts it" {
-  var scheduler = with_tasks([0], Settings { starvation_limit: 50 })
-  _ = scheduler.advance(60)
-  scheduler.spawn(1, -20)
-  expect scheduler.current() == 1 and not scheduler.is_starving()
-}
+// ---- Forks ----
 
 test "a fork divides what's left of the slice" {
   left = each(1..=100)
@@ -492,22 +624,7 @@ test "a parent keeps its priority and its place after a fork, until it's next qu
   expect scheduler.current() == 2
 }
 
-test "a fork that's refused costs the parent nothing" {
-  var scheduler = with_tasks([0])
-  expect scheduler.fork(0) fails :id_in_use(0)
-  expect scheduler.fork(8) fails :id_out_of_range(8)
-  expect scheduler.slice_left(0) == 100
-  scheduler.exit()
-  expect scheduler.fork(each(1, 8)) fails :nothing_running
-}
-
-// Task 0 has forked task 1, and sleeps with 50 ticks left.
-fn with_command() -> Scheduler {
-  var scheduler = with_tasks([0])
-  scheduler.fork(1)
-  scheduler.sleep(:event)
-  scheduler
-}
+// ---- Exits and kills ----
 
 test "an exiting child gives what's left of its slice to its sleeping parent" {
   var scheduler = with_command()
@@ -546,6 +663,16 @@ test "an expired parent gets nothing, even if the exit ends the round" {
   }
 
   expect scheduler.run_slices(1) == [(0, 100)]
+}
+
+test "a reniced parent gets its child's ticks only up to its new full slice" {
+  var scheduler = with_tasks([0])
+  scheduler.fork(1)
+  scheduler.renice(0, 5)
+  expect scheduler.current() == 1 and scheduler.slice_left(0) == 50
+  expect scheduler.slice_left(1) == 50
+  scheduler.kill(1)
+  expect scheduler.slice_left(0) == 75
 }
 
 test "a task that has the id of an exited parent gets nothing" {
@@ -600,78 +727,7 @@ test "a killed sleeper gives its ticks too, can't be woken, and frees its id" {
   expect scheduler.current() == 1
 }
 
-test "killing the last active task starts a new round" {
-  var scheduler = with_tasks([0, 0])
-  _ = scheduler.run_slices(1)
-  scheduler.kill(1)
-  expect scheduler.run_slices(1) == [(0, 100)]
-}
-
-// Tasks 0, 1 and 2 had slices of 500. The first two have expired, the third was killed, and a new
-// task runs.
-fn with_two_expired() -> Scheduler {
-  var scheduler = with_tasks([19, 19, 19], sluggish)
-  expect scheduler.advance(500) == 500 and scheduler.advance(500) == 500
-  scheduler.spawn(3)
-  scheduler.kill(2)
-  scheduler
-}
-
-test "when the first task to expire is killed, the next one's wait is timed" {
-  var scheduler = with_two_expired()
-  scheduler.kill(0)
-  expect scheduler.tick_until_starving() == 2001
-}
-
-test "killing the tasks behind a waiting one doesn't hide its wait" {
-  var scheduler = with_tasks([0, 5], sluggish)
-  for time in [700, 1400, 2100] {
-    scheduler.spawn(2, 19)
-    _ = scheduler.advance(700)
-    scheduler.kill(2)
-    expect scheduler.now == time and scheduler.is_starving() == (time > 700)
-  }
-}
-
-test "a killed task's wait isn't charged to one that came later" {
-  var scheduler = with_tasks([0, 19], sluggish)
-  _ = scheduler.advance(900)
-  scheduler.spawn(2, 5)
-  scheduler.kill(1)
-  expect scheduler.tick_until_starving() == 900 + 1001
-}
-
-test "a starving round stays so when the task that waited is killed" {
-  var scheduler = with_two_expired()
-  expect scheduler.tick_until_starving() == 1501
-  scheduler.kill(0)
-  scheduler.kill(1)
-  scheduler.tick()
-  expect scheduler.is_starving()
-}
-
-test "an active task waits two limits while others keep expiring and being killed" {
-  var scheduler = with_tasks([19], Settings { ..brisk, base_slice: 1 })
-  scheduler.spawn(1)
-  scheduler.tick()
-  while not scheduler.is_starving() {
-    id = u32(1 + scheduler.now % 2)
-    if scheduler.has(id) { scheduler.kill(id) }
-    scheduler.spawn(id)
-    scheduler.tick()
-  }
-
-  expect scheduler.now == 61
-}
-
-test "an active wait past one limit starves the round on the first tick with nobody expired" {
-  var scheduler = with_tasks([-10, 19], Settings { base_slice: 600 })
-  expect scheduler.run_slices(1) == [(0, 900)]
-  scheduler.spawn(2)
-  _ = scheduler.advance(200)
-  scheduler.kill(0)
-  expect not scheduler.is_starving() and scheduler.tick_until_starving() == 1101
-}
+// ---- Stops and resumes ----
 
 test "a stopped task keeps its slice and its bonus, and may preempt when it's resumed" {
   var scheduler = with_tasks([0, 0])
@@ -700,6 +756,16 @@ test "an expired task that's resumed while the processor is idle runs at once" {
   expect scheduler.resume(0) and scheduler.run_slices(1) == [(0, 100)]
 }
 
+test "a stopped sleeper gets its ticks at its wakeup, and none for being stopped" {
+  var scheduler = with_tasks([0])
+  _ = scheduler.advance(60)
+  scheduler.sleep(:event)
+  expect scheduler.stop(0) and scheduler.advance(25) == 25 and scheduler.wake(0)
+  expect scheduler.is_stopped(0) and scheduler.slice_left(0) == 65
+  expect scheduler.advance(300) == 300 and scheduler.resume(0)
+  expect scheduler.current() == 0 and scheduler.slice_left(0) == 65
+}
+
 test "a stopped sleeper earns its bonus up to its wakeup, and stays stopped" {
   var scheduler = with_tasks([0])
   scheduler.sleep(:event)
@@ -715,12 +781,6 @@ test "a sleeper that's resumed before its wakeup sleeps on" {
   expect scheduler.stop(0) and scheduler.advance(200) == 200
   expect scheduler.resume(0) and scheduler.current() is none and scheduler.advance(100) == 100
   expect scheduler.wake(0) and scheduler.current() == 0 and scheduler.bonus(0) == 3
-}
-
-test "a resumed task goes behind its equals in the active array, even in a starving round" {
-  var scheduler = with_tasks([0, 5, 5], sluggish)
-  expect scheduler.stop(1) and scheduler.tick_until_starving() == 1001 and scheduler.resume(1)
-  expect scheduler.run_slices(3).map(slice => slice.0) == [0, 2, 1]
 }
 
 test "a stopped task gives and gets ticks unless it was expired" {
@@ -751,18 +811,7 @@ test "a task that has the id of a killed one isn't stopped" {
   expect scheduler.current() == 0 and not scheduler.is_stopped(0)
 }
 
-test "stopped tasks don't count toward a round's limit" {
-  var scheduler = with_load(10, sluggish)
-  for id in 0..4 { expect scheduler.stop(u32(id)) }
-  expect scheduler.tick_until_starving() == 1201
-}
-
-test "a stop ends a task's wait, and a resume begins another" {
-  var scheduler = with_two_expired()
-  expect scheduler.stop(0)
-  if each(false, true) { expect scheduler.advance(300) == 300 and scheduler.resume(0) }
-  expect scheduler.tick_until_starving() == 2001
-}
+// ---- Renices ----
 
 test "a renice cuts a slice but never raises it, and may change the running task" {
   var scheduler = with_tasks([0, 0])
@@ -808,13 +857,47 @@ test "a reniced sleeper sleeps on, and wakes at its new priority" {
   expect scheduler.current() == 1 and scheduler.wake(0) and scheduler.run_slices(1) == [(0, 50)]
 }
 
-test "a reniced task's wait goes on, in either array" {
-  var expired = with_two_expired(), active = with_tasks([0, 5], sluggish)
-  expired.renice(0, 0)
-  expect expired.tick_until_starving() == 1501
-  _ = active.advance(900)
-  active.renice(1, 19)
-  expect active.tick_until_starving() == 1001
+// ---- Ids and refusals ----
+
+test "a bad id is refused, and so is an exit with nothing running" {
+  var scheduler = with_tasks([0])
+  expect scheduler.spawn(0) fails :id_in_use(0)
+  expect scheduler.spawn(8) fails :id_out_of_range(8)
+  scheduler.exit()
+  expect scheduler.exit() fails :nothing_running
+}
+
+test "a refusal says what was wrong" {
+  expect Refusal.id_out_of_range(8).text() == "task 8 is beyond the scheduler's capacity"
+  expect Refusal.id_in_use(3).text() == "task 3 already exists"
+  expect Refusal.no_such_task(3).text() == "task 3 doesn't exist"
+  expect Refusal.nothing_running.text() == "no task is running"
+}
+
+test "growing keeps the tasks, and never lowers the capacity" {
+  var scheduler = with_tasks([0, 0])
+  scheduler.grow_to(9)
+  scheduler.grow_to(1)
+  scheduler.spawn(8)
+  expect scheduler.run_slices(3) == [(0, 100), (1, 100), (8, 100)]
+}
+
+test "only a sleeping task can be woken, and only a running one can sleep" {
+  var scheduler = with_tasks([0])
+  expect not scheduler.wake(each(0, 1, 99))
+  scheduler.sleep(:event)
+  expect scheduler.sleep(:event) fails :nothing_running
+  expect scheduler.spawn(0) fails :id_in_use(0)
+  expect scheduler.wake(0) and not scheduler.wake(0)
+}
+
+test "a fork that's refused costs the parent nothing" {
+  var scheduler = with_tasks([0])
+  expect scheduler.fork(0) fails :id_in_use(0)
+  expect scheduler.fork(8) fails :id_out_of_range(8)
+  expect scheduler.slice_left(0) == 100
+  scheduler.exit()
+  expect scheduler.fork(each(1, 8)) fails :nothing_running
 }
 
 test "job control is refused for an id that has no task" {
@@ -826,6 +909,8 @@ test "job control is refused for an id that has no task" {
   expect scheduler.renice(id, 5) fails :no_such_task(_)
   expect scheduler.nice(id) is none and not scheduler.is_stopped(id)
 }
+
+// ---- No call walks the task list ----
 
 // If any of these calls walked the tasks, this would take 10^11 steps or more, and run out of time.
 test "no call walks a million tasks" {
@@ -905,57 +990,4 @@ test "no swap or idle tick walks a million sleeping tasks" {
   }
 
   expect scheduler.now == 18 * passes
-}
-
-test "in a starving round a child is active, but a spawned task waits for the next round" {
-  var scheduler = with_tasks([0, 0], Settings { starvation_limit: 50 })
-  expect scheduler.advance(51) == 51 and scheduler.is_starving()
-  scheduler.fork(2)
-  scheduler.spawn(3, -20)
-  expect scheduler.array_of(2) == :active and scheduler.slice_left(2) == 24
-  expect scheduler.array_of(3) == :expired
-  expect scheduler.current() == 0 and scheduler.slice_left(0) == 25
-}
-
-test "a task that wakes in a starving round preempts, but expires however interactive it is" {
-  var scheduler = with_tasks([0], Settings { starvation_limit: 50 })
-  scheduler.sleep(:event)
-  _ = scheduler.advance(500)
-  scheduler.spawn(1)
-  scheduler.spawn(2)
-  expect scheduler.advance(51) == 51 and scheduler.is_starving() and scheduler.current() == 1
-  expect scheduler.wake(0) and scheduler.current() == 0
-  expect scheduler.advance(1000) == 100
-  expect scheduler.array_of(0) == :expired and scheduler.bonus(0) == 4
-  expect scheduler.current() == 1 and scheduler.slice_left(1) == 49
-}
-
-test "a reniced parent gets its child's ticks only up to its new full slice" {
-  var scheduler = with_tasks([0])
-  scheduler.fork(1)
-  scheduler.renice(0, 5)
-  expect scheduler.current() == 1 and scheduler.slice_left(0) == 50
-  expect scheduler.slice_left(1) == 50
-  scheduler.kill(1)
-  expect scheduler.slice_left(0) == 75
-}
-
-test "no bonus makes a task more urgent than the most urgent priority" {
-  (rival_nice, runs) = each((-20, 1), (-19, 0))
-  var scheduler = with_tasks([-20])
-  scheduler.sleep(:event)
-  _ = scheduler.advance(500)
-  scheduler.spawn(1, rival_nice)
-  expect scheduler.wake(0) and scheduler.bonus(0) == 5 and scheduler.current() == u32(runs)
-}
-
-test "the half that a disk wait earns is rounded down for each wait" {
-  var scheduler = with_tasks([0])
-  scheduler.tick()
-  expect scheduler.bonus(0) == -1
-  for _ in 0..2 { scheduler.nap(1, :disk) }
-  expect scheduler.bonus(0) == -1
-  scheduler.sleep(:disk)
-  expect scheduler.advance(2) == 2 and scheduler.wake(0)
-  expect scheduler.bonus(0) == 0 and scheduler.slice_left(0) == 99
 }
