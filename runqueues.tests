@@ -8,16 +8,10 @@ const brisk = Settings { base_slice: 10, starvation_limit: 30 }
 // The first task runs for longer than any of these tests' limits, while the others wait.
 const sluggish = Settings { base_slice: 10_000 }
 
-// A scheduler with one task for each nice value, numbered from 0, and room for eight.
+// A scheduler with one task for each nice value, numbered from 0, and room for at least eight.
 fn with_tasks(nices: [Nice], settings: Settings = Settings {}) -> Scheduler {
-  var scheduler = Scheduler.new(8, settings)
+  var scheduler = Scheduler.new(max(nices.size, 8), settings)
   for id, nice in nices { scheduler.spawn(u32(id), nice) }
-  scheduler
-}
-
-fn with_load(count: Size, settings: Settings) -> Scheduler {
-  var scheduler = Scheduler.new(0, settings)
-  scheduler.spawn_more(count)
   scheduler
 }
 
@@ -77,6 +71,7 @@ fn Scheduler.nap(edit self, ticks: Ticks, reason: Reason) {
   expect @wake(id)
 }
 
+// Makes room for some more tasks at nice 0, and spawns them.
 fn Scheduler.spawn_more(edit self, count: Size) {
   first = @tasks.size
   @grow_to(first + count)
@@ -263,13 +258,13 @@ test "a round's limit grows with the tasks that begin it, rounded down" {
     (7, Settings { ..sluggish, starvation_limit: 11 }, 16),
   )
 
-  var scheduler = with_load(count, settings)
+  var scheduler = with_tasks(List.filled(count, 0), settings)
   expect scheduler.tick_until_starving() == time
 }
 
 test "tasks that arrive after a round's first tick don't raise its limit" {
   (ticks, time) = each((0, 2001), (1, 1001))
-  var scheduler = with_load(5, sluggish)
+  var scheduler = with_tasks([0; 5], sluggish)
   _ = scheduler.advance(ticks)
   scheduler.spawn_more(5)
   expect scheduler.tick_until_starving() == time
@@ -277,20 +272,20 @@ test "tasks that arrive after a round's first tick don't raise its limit" {
 
 test "sleepers don't count toward a round's limit, but a later sleep doesn't lower it" {
   (ticks, time) = each((0, 1001), (1, 2001))
-  var scheduler = with_load(10, sluggish)
+  var scheduler = with_tasks([0; 10], sluggish)
   _ = scheduler.advance(ticks)
   for _ in 0..5 { scheduler.sleep(:event) }
   expect scheduler.tick_until_starving() == time
 }
 
 test "stopped tasks don't count toward a round's limit" {
-  var scheduler = with_load(10, sluggish)
+  var scheduler = with_tasks([0; 10], sluggish)
   for id in 0..4 { expect scheduler.stop(u32(id)) }
   expect scheduler.tick_until_starving() == 1201
 }
 
 test "an idle tick doesn't set a round's limit" {
-  var scheduler = with_load(0, sluggish)
+  var scheduler = with_tasks([], sluggish)
   scheduler.tick()
   scheduler.spawn_more(10)
   expect scheduler.tick_until_starving() == 1 + 2001
@@ -306,14 +301,28 @@ test "a child that expires before a round's first tick counts toward its limit" 
 }
 
 test "a limit that's beyond the clock's range is never reached" {
-  var scheduler = with_load(3, Settings { starvation_limit: Int.max_value(), tasks_per_limit: 1 })
+  var scheduler =
+    with_tasks([0; 3], Settings { starvation_limit: Int.max_value(), tasks_per_limit: 1 })
   expect scheduler.run_slices(2) == [(0, 100), (1, 100)] and not scheduler.is_starving()
 }
 
 // ---- When a round starves ----
 
 test "by default, a round starves once an expired task has waited more than 1000 ticks" {
-  var scheduler = with_tasks([-20, -20, -20, -20, -20, -20, -20], Settings { tasks_per_limit: 7 })
+  var scheduler = with_tasks([-20; 5])
+
+  // These two keep the round going, but come too late to raise its limit.
+  scheduler.tick()
+  scheduler.spawn(5, -20)
+  scheduler.spawn(6, -20)
+  _ = scheduler.run_slices(6)
+  expect scheduler.now == 200 + 1000 and not scheduler.is_starving()
+  scheduler.tick()
+  expect scheduler.is_starving()
+}
+
+test "seven tasks starve a round at the same tick, if the limit is meant for seven" {
+  var scheduler = with_tasks([-20; 7], Settings { tasks_per_limit: 7 })
   _ = scheduler.run_slices(6)
   expect scheduler.now == 200 + 1000 and not scheduler.is_starving()
   scheduler.tick()
@@ -939,7 +948,7 @@ test "no call walks a million tasks" {
 test "no job control walks a million tasks, in either array" {
   set_time_limit(120s)
   count = 1_000_000
-  var scheduler = with_load(count, Settings {})
+  var scheduler = with_tasks(List.filled(count, 0))
   _ = scheduler.run_slices(count / 2)
 
   // This stride comes to every id once, and seldom at an end of its queue.

@@ -175,7 +175,7 @@ test "a wakeup only lengthens its own task's slice, by no more than it slept for
   }
 }
 
-test "a task that could run does so by the end of the next round" (seed: u32) {
+test "no wait is longer than three limits, plus four base slices for each task" (seed: u32) {
   var waiting_since = [0; capacity]
   for Change { before, after, model, .. } in random_run(seed) {
     settings = model.settings
