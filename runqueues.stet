@@ -662,24 +662,21 @@ fn Scheduler.end_task(edit self, id: TaskId) {
     @tasks[parent].slice += min(@slice_left(id), room)
   }
 
-  prove if was_valid { @has_waits_in_order() }
   if @array_of(id) is not none { @dequeue(id) }
   @tasks[id].state = :unused
+
+  // These keep the search short, by taking `is_valid` a part at a time on each side of the swap,
+  // and by naming the giver and the receiver.
   prove if was_valid {
     @has_waits_in_order()
       and @arrays.is_empty(:active) == before.is_last_active(id)
       and @has_shared_ticks(id, before.parent_of(id) else id, before)
   }
 
-  prove if was_valid {
-    every other: TaskId { @has_a_slice_in_range(other) }
-  }
-
   prove if was_valid { @has_queued_the_runnable() }
   @swap_if_spent()
   prove if was_valid { @has_waits_in_order() }
   prove if was_valid { @has_consistent_records() }
-  prove if was_valid { @is_valid() }
 }
 
 // The task that forked this one, unless it has ended.

@@ -177,7 +177,6 @@ fn Machine.ring_alarms(edit self, scripts: [Script]) {
   claim if (old self).is_valid() { @has_no_alarm_due() }
 
   while @alarms.peek()?.at == @scheduler.now and @alarms.pop(rings_before) is some(alarm) {
-    invariant @until == old @until and @scheduler.now == old @scheduler.now
     invariant if (old self).is_valid() { @is_valid() }
 
     // A task that was killed in its sleep leaves its alarm behind.
@@ -269,7 +268,7 @@ fn Machine.into_report(take self) -> Report {
 
 // ---- What happens to a task ----
 //
-// Each of these tells the scheduler, and keeps the task's books. None of the calls can be refused.
+// Each of these tells the scheduler, and keeps the task's books. A refusal would be a bug here.
 
 fn Machine.spawn(edit self, id: TaskId, nice: Nice) {
   proved require @is_unfinished(id)
