@@ -36,10 +36,9 @@ README.md gives the main rules, and these are the finer points that it leaves ou
 - The arrays swap whenever a call leaves the active one empty. So an expired task that's resumed
   while the processor is idle runs at once.
 
-### Sleeps, forks and ends
+### Ticks that are given back
 - What a sleep gives back is settled at its wakeup, by the task's nice value then and by whether the
   round is starving then. Nothing is saved for later, and the bonus is earned even in a starving round.
-- A fork with one tick left starts the child in the expired array, however interactive it is.
 - A child's ticks go back to its parent whether or not they're from its first slice. A spawned task's
   are dropped, and so are an orphan's, even if it has a grandparent.
 

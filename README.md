@@ -118,7 +118,7 @@ the two swap. A task's *priority* comes from its nice value and its *bonus*, and
 *balance*, which rises as it sleeps and falls as it runs. A task with a bonus of 2 or more is
 *interactive*. A round is *starving* once a task has waited too long in it.
 
-Every rule in this section is proved. NOTES.md has the finer points.
+Every rule that's listed in this section is proved. NOTES.md has the finer points.
 
 ### Who runs
 - **The most urgent active task runs, and equals take turns.** A task is queued behind its equals when it
@@ -134,7 +134,7 @@ Every rule in this section is proved. NOTES.md has the finer points.
 ### Sleeping and the bonus
 - **A spawned task's balance is 0.** Each tick that it runs takes one off, down to the balance for the
   lowest bonus.
-- **A sleep adds to the balance,** by at most its length, and never lowers it. Nothing is saved up beyond
+- **A sleep never lowers the balance,** and adds at most its length to it. Nothing is saved up beyond
   the highest bonus. Until then, a disk wait earns less than an equally long sleep for an event, and it
   never makes a task interactive.
 - **A sleeping task keeps its slice, and wakes into the active array,** even in a starving round.
@@ -144,7 +144,8 @@ Every rule in this section is proved. NOTES.md has the finer points.
 
 ### Forks, exits and kills
 - **A fork creates no tick.** The child gets half of what's left of the parent's slice, rounded down, and
-  the parent keeps the rest and the processor. No other task's slice changes.
+  the parent keeps the rest and the processor. No other task's slice changes. A child whose half is nothing
+  starts in the expired array, however interactive it is.
 - **A fork counts against the parent's balance.** The child starts with the parent's nice value and
   balance. The parent's balance then falls by the ticks that it gave, but not below 0. One that's 0 or
   less doesn't change.
@@ -168,9 +169,10 @@ Every rule in this section is proved. NOTES.md has the finer points.
 - **Each round has one limit,** which counts the tasks that can run as its first tick begins. It's
   `starvation_limit` for up to `tasks_per_limit` tasks, and grows in proportion beyond that. A limit beyond
   the clock's range is never reached.
-- **Once an expired task has waited past the limit, the round is starving.** It also is once any task has
-  waited more than two limits within the round. It never is before some task has waited past the limit
-  without a tick. The exact tick is the one that NOTES.md gives.
+- **Once an expired task has waited past the limit, the round is starving,** so no task that uses up its
+  slice rejoins the active array. A round also starves once any task has waited more than two limits in
+  it. It never does before some task has waited past the limit without a tick. The exact tick is the one
+  that NOTES.md gives.
 - **A starving round gains no ticks, and stays starving until it ends.** A task that's spawned in it starts
   in the expired array. In any other round, it starts in the active one.
 - **Nobody waits for ever, though a wait can be far longer than the limit.** It's at most three limits,
